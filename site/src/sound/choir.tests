@@ -1,0 +1,87 @@
+import math { tau }
+import ../rules/parts { Opening, Parts }
+import ../rules/works { Pull, Works }
+
+fn steady(opening: Opening, hertz: F64 = 120.0) -> Tone {
+  Tone {
+    creature: :cow,
+    hertz,
+    strength: 0.5,
+    openness: 1.0,
+    low_formant: opening.low_formant,
+    high_formant: opening.high_formant,
+  }
+}
+
+fn singing(tone: Tone) -> Choir {
+  var choir = Choir(1)
+  choir.hear([some(tone)])
+  choir
+}
+
+// The left channel of the next few milliseconds.
+fn listen(edit choir: Choir, milliseconds: Int) -> List<F64> {
+  var block = List.filled(milliseconds * 96, F32(0.0))
+  choir.fill(edit block)
+  List.filled_by(block.size / 2, at => F64(block[2 * at]))
+}
+
+fn recording(tone: Tone) -> List<F64> {
+  var choir = singing(tone)
+  listen(edit choir, 200)
+}
+
+fn peak(samples: [F64]) -> F64 {
+  var most = 0.0
+  for sample in samples { most = max(most, sample.abs()) }
+  most
+}
+
+// One term of a Fourier transform.
+fn energy_at(samples: [F64], hertz: F64) -> F64 {
+  var real = 0.0, imaginary = 0.0
+  for at, sample in samples {
+    angle = tau * hertz * F64(at) / 48_000.0
+    real += sample * angle.cos()
+    imaginary += sample * angle.sin()
+  }
+
+  real.hypot(imaginary)
+}
+
+test "a reed is exactly silent 20 ms after it stops" {
+  var choir = singing(steady(:round))
+  expect peak(listen(edit choir, 100)) > 0.1
+  choir.hear([none])
+  expect peak(listen(edit choir, 20)) > 0.0
+  expect peak(listen(edit choir, 100)) == 0.0
+}
+
+test "the sound stops if the page goes quiet" {
+  var choir = singing(steady(:round))
+  expect peak(listen(edit choir, 250)) > 0.1
+  expect peak(listen(edit choir, 100)) == 0.0
+}
+
+test "the sound has the tone's pitch" {
+  hertz = each(110.0, 300.0, 900.0)
+  samples = recording(steady(:oval, hertz: hertz))
+  expect energy_at(samples, hertz) > 5.0 * energy_at(samples, hertz * each(0.85, 1.15))
+}
+
+test "each vowel is strongest at its own resonance" {
+  (oo, ah, ee) = (recording(steady(:round)), recording(steady(:wide)), recording(steady(:slit)))
+  expect energy_at(oo, 360.0) > 2.0 * energy_at(ah, 360.0)
+  expect energy_at(ah, 1320.0) > 2.0 * max(energy_at(oo, 1320.0), energy_at(ee, 1320.0))
+  expect energy_at(ee, 2520.0) > 2.0 * max(energy_at(oo, 2520.0), energy_at(ah, 2520.0))
+}
+
+test "six of any can are audible together, and don't clip" (parts: Parts, pull: Pull) {
+  var inside = Works(), choir = Choir(6)
+  for _ in 0..30 { inside.tick(parts, pull.abs()) }
+  tone = voice.tone_of(parts, inside)
+  choir.hear(List.filled(6, tone))
+  samples = listen(edit choir, 50)
+  expect samples.all(sample => sample.abs() < 1.0)
+  expect (peak(samples) > 0.05) == (tone is not none)
+}
