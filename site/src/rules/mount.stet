@@ -1,0 +1,113 @@
+// The outside of a can: the turntable that holds it to the shelf, and what a hand does with it.
+// Angles are in degrees clockwise, and `tilt` is always the shelf's.
+import math { tau }
+import ./spring { Spring, tick_seconds }
+import ./works { Pull, max_pull, ticks_per_second }
+
+// A can slides along its own length. These are in the picture's units.
+const longest_slide = 26.0
+const shake_reach = 22.0
+const gravity = 3000.0
+
+const shakes_per_second = 3.0
+const shake_ticks = 2 * ticks_per_second
+
+// These are in degrees and seconds.
+const push_speed = 520.0
+const fastest_roll = 900.0
+const slowest_roll = 150.0
+const rolling_friction = 115.0
+
+type Move = still | held(first_angle: F64) | shaking(ticks_left: Int) | rolling(speed: F64)
+
+pub type Mount {
+  pub readonly turn: Spring = Spring {},
+  pub readonly slide: Spring = Spring {},
+  move: Move = :still,
+}
+
+pub fn Mount.new() -> Mount { Mount {} }
+
+pub fn Mount.is_at_rest(self) -> Bool {
+  @move is :still and @turn.is_at_rest() and @slide.is_at_rest()
+}
+
+// Turns the can clockwise until it stands on its other end, whatever the tilt. One that's lying on
+// its side has no other end, so it's stood with its weight at the top.
+pub fn Mount.flip(edit self, tilt: F64, is_weight_near_lid: Bool) {
+  facing = @turn.target + tilt
+  uprightness = facing.to_radians().cos()
+  ends_upright = if uprightness.abs() < 0.2 { is_weight_near_lid } else { uprightness < 0.0 }
+  goal = if ends_upright { 0.0 } else { 180.0 }
+  @turn_to(@turn.target + (goal - facing).floor_mod(360.0))
+}
+
+pub fn Mount.shake(edit self) {
+  if @move is :rolling(speed) { @finish_roll(speed) }
+  @move = :shaking(shake_ticks)
+}
+
+pub fn Mount.roll(edit self) {
+  @slide.target = 0.0
+  @move = :rolling(push_speed)
+}
+
+pub fn Mount.grab(edit self) {
+  @turn_to(@turn.value)
+  @move = :held(@turn.value)
+}
+
+// The hand has turned and lifted the can by this much since it took hold.
+pub fn Mount.drag(edit self, tilt: F64, turned: F64, lifted: F64) {
+  :held(first_angle) = @move else return
+  @turn.target = first_angle + turned
+  along = lifted * (@turn.target + tilt).to_radians().cos()
+  @slide.target = longest_slide * (along / longest_slide).tanh()
+}
+
+// A can that's let go while it's turning fast rolls on. Otherwise it stays as it was tipped.
+pub fn Mount.release(edit self) {
+  if @move is not :held(_) { return }
+  @turn_to(@turn.target)
+  if @turn.speed.abs() > 2.0 * slowest_roll {
+    @move = :rolling(@turn.speed.clamp(-fastest_roll, fastest_roll))
+  }
+}
+
+// Returns the pull on the weight, which is gravity's share along the can, less the can's own jerk.
+pub fn Mount.tick(edit self, tilt: F64) -> Pull {
+  match @move {
+    :shaking(ticks_left) => @keep_shaking(ticks_left)
+    :rolling(speed) => @keep_rolling(speed)
+    :still | :held(_) => {}
+  }
+
+  @turn.tick(if @move is :held(_) { 30.0 } else { 13.0 })
+  jerk = @slide.tick(70.0) / gravity
+  pull = -(@turn.value + tilt).to_radians().cos() - jerk
+  (pull * 1000.0).round().to_int_clamped(-max_pull, max_pull)
+}
+
+fn Mount.turn_to(edit self, angle: F64) {
+  @turn.target = angle
+  @slide.target = 0.0
+  @move = :still
+}
+
+fn Mount.keep_shaking(edit self, ticks_left: Int) {
+  if ticks_left == 0 { return @turn_to(@turn.target) }
+  @slide.target = shake_reach * (F64(ticks_left) * tick_seconds * shakes_per_second * tau).sin()
+  @move = :shaking(ticks_left - 1)
+}
+
+fn Mount.keep_rolling(edit self, speed: F64) {
+  if speed.abs() < slowest_roll { return @finish_roll(speed) }
+  @turn.target += speed * tick_seconds
+  @move = :rolling(speed - rolling_friction.copysign(speed) * tick_seconds)
+}
+
+// A roll carries on to the next end that the can can stand on.
+fn Mount.finish_roll(edit self, speed: F64) {
+  half_turns = @turn.target / 180.0
+  @turn_to(180.0 * (if speed > 0.0 { half_turns.ceil() } else { half_turns.floor() }))
+}
