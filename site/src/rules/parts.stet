@@ -6,7 +6,7 @@ pub type Grams = Int where 20 <= it <= 200
 pub type Percent = Int where 0 <= it <= 100
 pub type Millimeters = Int where 4 <= it <= 40
 
-// The shape of the hole in the lid. Its two resonances, in hertz, are those of a spoken vowel.
+// The shape of the hole that the air leaves by. Its two resonances, in hertz, are a spoken vowel's.
 pub table Opening | vowel: Str | low_formant: F64 | high_formant: F64 {
   round           | "oo"       | 350.0            | 760.0
   oval            | "oh"       | 500.0            | 900.0

@@ -1,0 +1,25 @@
+// A design is a can as it's kept: a name and its parts, with no motion.
+import ./parts { Grams, Millimeters, Opening, Parts, Percent }
+
+pub const longest_name = 16
+pub type Name = Text where it.char_count() <= longest_name
+
+pub data Design { name: Name, parts: Parts }
+
+pub fn Design.title(self) -> Text {
+  if @name.is_blank() { "Nameless" } else { @name.trim() }
+}
+
+// These are tuned to sing close to a major chord when the shelf is turned over.
+pub const first_herd: List<Design> = [
+  built("Buttercup", 120, 10, 32, :round),
+  built("Dolly", 130, 45, 13, :slot),
+  built("Zorp", 50, 20, 6, :slit),
+  built("Bramble", 150, 40, 17, :wide),
+  built("Ambassador", 30, 10, 8, :round),
+  built("Clover", 100, 15, 22, :oval),
+]
+
+fn built(name: Name, weight: Grams, leak: Percent, reed: Millimeters, opening: Opening) -> Design {
+  Design { name, parts: Parts { weight, leak, reed, opening } }
+}

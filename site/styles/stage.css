@@ -1,0 +1,17 @@
+/* The shelf. */
+.stage { flex: 1 1 auto; width: 100%; min-height: 0; overflow: visible; user-select: none; -webkit-user-select: none }
+.stage text { font-family: var(--font-heading); font-weight: 700; text-anchor: middle; fill: var(--ink) }
+
+.frame { fill: #cf9355; stroke: var(--ink); stroke-width: 4 }
+.grain { stroke: #b57a40; stroke-width: 2.5; stroke-linecap: round }
+.backboard { fill: #6b4226; stroke: #4b2c19; stroke-width: 4 }
+
+.mount { cursor: grab; outline: none; -webkit-tap-highlight-color: transparent }
+.turntable { fill: var(--field); stroke: #3d2415; stroke-width: 4 }
+.studs { fill: none; stroke: #fff9; stroke-width: 4; stroke-linecap: round; stroke-dasharray: 0 1 }
+.chosen .turntable { stroke: var(--brass); stroke-width: 7 }
+.mount:focus-visible .turntable { stroke: #fff; stroke-width: 9 }
+
+.name-plate { cursor: pointer; font-size: 16px }
+.name-plate rect { fill: #ecd2a6; stroke: #8a5a2e; stroke-width: 1.5 }
+.chosen .name-plate rect { fill: var(--brass); stroke: var(--ink) }
