@@ -33,7 +33,10 @@ main {
 main > header {
   grid-area: header;
   color: var(--paper);
-  text-align: center;
+  display: flex;
+  align-items: center;
+  justify-content: space-between;
+  gap: 1rem;
 
   h1 { margin: 0; color: inherit; font-size: clamp(1.5rem, 3vw, 2.2rem); font-weight: 700 }
   p { margin: 0.2rem 0 0; color: #c5dcd2 }

@@ -23,3 +23,11 @@ test "a flipped can sounds until its weight lands" {
   expect tab.attribute(css("#spot-1 .turning"), "transform") == "rotate(180.0)"
   expect tab.attribute(css("#spot-1 .weight"), "transform") == "translate(0 4.0)"
 }
+
+test "the sound can be turned off and on" {
+  tab = open_tab("/")
+  tab.click("Sound")
+  expect tab.attribute("Sound", "aria-pressed") == "false"
+  tab.click("Sound")
+  expect tab.attribute("Sound", "aria-pressed") == "true"
+}

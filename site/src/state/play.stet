@@ -2,6 +2,7 @@
 import ../rules/shelf { Shelf, Spot }
 import ../rules/spring { tick_seconds }
 import ./herd
+import ./speaker
 
 pub var toy = Shelf()
 
@@ -15,13 +16,14 @@ task keep_time {
     last_frame = now
     ticks = (unspent / tick_seconds).floor()
     unspent -= ticks * tick_seconds
-    if not @toy.is_at_rest() { advance(ticks.to_int_clamped()) }
+    advance(ticks.to_int_clamped())
   }
 }
 
 fn advance(ticks: Int) {
-  parts = herd.designs.map(it => it.parts)
-  for _ in 0..ticks { @toy.tick(parts) }
+  if ticks <= 0 or @toy.is_at_rest() { return }
+  tones = @toy.advance(herd.designs.map(it => it.parts), ticks)
+  speaker.send(tones)
 }
 
 pub fn flip(spot: Spot) {
