@@ -31,3 +31,12 @@ test "the sound can be turned off and on" {
   tab.click("Sound")
   expect tab.attribute("Sound", "aria-pressed") == "true"
 }
+
+test "a bubble spells each call, and then goes" {
+  tab = open_tab("/")
+  tab.click("Flip Bramble")
+  wait(1800ms)
+  expect tab.texts(css(".bubble")) == ["Baaaah"]
+  wait(1s)
+  expect tab.count(css(".bubble")) == 0
+}

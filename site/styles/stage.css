@@ -15,3 +15,7 @@
 .name-plate { cursor: pointer; font-size: 16px }
 .name-plate rect { fill: #ecd2a6; stroke: #8a5a2e; stroke-width: 1.5 }
 .chosen .name-plate rect { fill: var(--brass); stroke: var(--ink) }
+
+.bubble { pointer-events: none }
+.bubble path { fill: #fff; stroke: var(--ink); stroke-width: 3; stroke-linejoin: round }
+.bubble.fading { opacity: 0; transition: opacity 0.3s 0.7s }

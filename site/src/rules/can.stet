@@ -1,6 +1,7 @@
 // One can in motion. Its parts are passed in at each tick, since they can be changed as it plays.
 import ./mount { Mount }
 import ./parts { Parts }
+import ./speech { Speech }
 import ./voice { Tone, tone_of }
 import ./works { Works, travel }
 
@@ -8,13 +9,16 @@ pub type Can {
   pub mount: Mount = Mount(),
   pub readonly works: Works = Works(),
   pub readonly tone: Tone? = none,
+  pub readonly speech: Speech = Speech(),
 }
   // Whatever is done to a can, it's silent while its weight is still.
   claim if @works.speed == 0 { @tone is none }
 
 pub fn Can.new() -> Can { Can {} }
 
-pub fn Can.is_at_rest(self) -> Bool { @mount.is_at_rest() and @works.speed == 0 }
+pub fn Can.is_at_rest(self) -> Bool {
+  @mount.is_at_rest() and @works.speed == 0 and @speech.is_empty()
+}
 
 pub fn Can.flip(edit self, tilt: F64) { @mount.flip(tilt, @works.place > travel / 2) }
 
@@ -26,4 +30,5 @@ pub fn Can.tick(edit self, parts: Parts, tilt: F64) {
   pull = @mount.tick(tilt)
   @works.tick(parts, pull)
   @tone = tone_of(parts, @works)
+  @speech.hear(@tone, parts.opening)
 }

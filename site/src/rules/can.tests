@@ -96,3 +96,36 @@ test "however it's handled, a can that's then stood up goes quiet" (steps: List<
   calls(edit can, seconds: 4.0)
   expect can.is_at_rest() and can.tone is none
 }
+
+// The longest thing that the can is seen to say.
+fn saying(edit can: Can, parts: Parts) -> Text {
+  var longest = ""
+  for _ in 0..2000 {
+    can.tick(parts, 0.0)
+    if can.speech.spelling().size > longest.size { longest = can.speech.spelling() }
+  }
+
+  longest
+}
+
+test "a flip is spelled as one long call, and a shake as a stutter" {
+  var can = Can()
+  can.flip(0.0)
+
+  // This reed sounds for about 430 ticks, which is seven letters and the vowel's last.
+  expect saying(edit can, cow) == "Moooooooo"
+  can.mount.shake()
+  expect saying(edit can, cow) == "Mo-mo-mo-mo-mo-mo"
+  can.flip(0.0)
+  expect saying(edit can, Parts { weight: 150, leak: 40, reed: 17, opening: :wide }) == "Baaaah"
+  expect can.speech.spelling() == ""
+}
+
+test "a visitor says its greeting backward on the way back" {
+  visitor = Parts { weight: 200, leak: 50, reed: 5, opening: :slit }
+  var can = Can()
+  can.flip(0.0)
+  expect saying(edit can, visitor) == "Ze-ble-ne-ve-kle-re"
+  can.flip(0.0)
+  expect saying(edit can, visitor) == "Re-kle-ve-ne-ble-ze"
+}

@@ -5,6 +5,8 @@ import ./works { Works, travel }
 pub data Tone {
   creature: Creature,
   hertz: F64,
+  // Which note of its greeting a visitor is on.
+  note: Int = 0,
   // How far the airflow is beyond what the reed needs, from 0 toward 1.
   strength: F64,
   // How far the air has pushed the opening's lips apart. At 0 the can only hums.
@@ -24,12 +26,15 @@ pub fn tone_of(parts: Parts, works: Works) -> Tone? {
 
   if not works.is_sounding(parts) { return none }
   strength = 1.0 - F64(parts.starting_flow()) / F64(works.flow(parts))
+  note = works.place * greeting.size / (travel + 1)
+  hop = if parts.creature() == :visitor { greeting[note] } else { 1.0 }
 
   // The chamber between the weight and the lid rings lower as it grows.
   chamber = 0.9 + 0.2 * F64(works.place) / F64(travel)
   Tone {
     creature: parts.creature(),
-    hertz: F64(natural_hertz(parts)) * (0.78 + 0.44 * strength) * mode(parts, works),
+    hertz: F64(natural_hertz(parts)) * (0.78 + 0.44 * strength) * hop,
+    note,
     strength,
     openness: swell(parts, works) * min(0.25 + 1.8 * strength, 1.0),
     low_formant: parts.opening.low_formant * chamber,
@@ -39,11 +44,6 @@ pub fn tone_of(parts: Parts, works: Works) -> Tone? {
 
 // The reed's note when it gets twice the air that it needs. It goes flat with less.
 fn natural_hertz(parts: Parts) -> Int { 4320 / parts.reed }
-
-fn mode(parts: Parts, works: Works) -> F64 {
-  if parts.creature() != :visitor { return 1.0 }
-  greeting[works.place * greeting.size / (travel + 1)]
-}
 
 // Each call begins with the lips shut, and a long reed takes more air to part them.
 fn swell(parts: Parts, works: Works) -> F64 { min(F64(works.breath) / F64(parts.reed * 6000), 1.0) }

@@ -2,6 +2,7 @@
 import ../rules/shelf { Spot, can_count }
 import ../state/herd
 import ../state/play
+import ./bubble { Bubble }
 import ./cutaway { Cutaway }
 
 const stage_width = 860.0
@@ -22,7 +23,28 @@ pub view Stage() {
       <Cabinet/>
       for spot in 0..can_count { <Cubby spot={spot}/> }
     </g>
+    <g transform="scale({zoom(@tilt).to_fixed(3)})">
+      for spot in 0..can_count { <Saying spot={spot} tilt={@tilt}/> }
+    </g>
   </svg>
+}
+
+// A bubble follows its can around, but stays upright and above it.
+view Saying(spot: Spot, tilt: F64) {
+  live words = play.toy.cans[spot].speech.spelling()
+  live is_quiet = play.toy.cans[spot].tone is none
+
+  if @words.is_empty() { return }
+
+  (x, y) = center_of(spot)
+  (sine, cosine) = (tilt.to_radians().sin(), tilt.to_radians().cos())
+
+  <Bubble
+    words={@words}
+    x={x * cosine - y * sine}
+    y={x * sine + y * cosine - 134.0}
+    is_fading={@is_quiet}
+  />
 }
 
 // The view draws back as the shelf turns, to keep its corners in sight.
