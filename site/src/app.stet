@@ -1,5 +1,6 @@
 import icons { Icon }
 import ./state/speaker
+import ./views/shelf_controls { ShelfControls }
 import ./views/stage { Stage }
 
 view Page() {
@@ -12,6 +13,7 @@ view Page() {
         </p>
       }
       <Stage/>
+      <ShelfControls/>
     </div>
   </main>
 }

@@ -40,3 +40,29 @@ test "a bubble spells each call, and then goes" {
   wait(1s)
   expect tab.count(css(".bubble")) == 0
 }
+
+test "the shelf turns over, tilts and is tidied" {
+  tab = open_tab("/")
+  tab.click("Turn over")
+  wait(900ms)
+  expect tab.count(css(".sounding")) == 6 and tab.value("Tilt") == "180"
+  tab.type("Tilt", "-90")
+  wait(2s)
+
+  // On its side the shelf is 800 high, in a stage of 660.
+  expect tab.attribute(css(".shelf"), "transform") == "scale(0.825) rotate(-90.0)"
+  expect tab.texts(css(".tilt .number")) == ["-90°"]
+  tab.click("Tidy up")
+  expect tab.value("Tilt") == "0"
+}
+
+test "rocking stops when it's pressed again, or when the shelf is given other work" {
+  tab = open_tab("/")
+  for stopper in ["Rock", "Stampede", "Tidy up"] {
+    tab.click("Rock")
+    wait(500ms)
+    expect tab.attribute("Rock", "aria-pressed") == "true" and tab.value("Tilt") != "0"
+    tab.click(stopper)
+    expect tab.attribute("Rock", "aria-pressed") == "false" and tab.value("Tilt") == "0"
+  }
+}

@@ -19,3 +19,17 @@
 .bubble { pointer-events: none }
 .bubble path { fill: #fff; stroke: var(--ink); stroke-width: 3; stroke-linejoin: round }
 .bubble.fading { opacity: 0; transition: opacity 0.3s 0.7s }
+
+.shelf-controls { display: flex; flex-wrap: wrap; justify-content: center; gap: 0.5rem }
+
+.tilt {
+  display: flex;
+  flex: 0 1 17rem;
+  align-items: center;
+  gap: 0.6rem;
+  padding-inline-start: 0.75rem;
+
+  label, span { color: var(--paper) }
+  input { flex: 1; min-width: 0; accent-color: var(--brass) }
+  span { width: 2.6rem }
+}

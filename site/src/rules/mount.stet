@@ -42,6 +42,11 @@ pub fn Mount.flip(edit self, tilt: F64, is_weight_near_lid: Bool) {
   @turn_to(@turn.target + (goal - facing).floor_mod(360.0))
 }
 
+// Turns the can to this angle on the shelf, by the shorter way round.
+pub fn Mount.set_at(edit self, angle: F64) {
+  @turn_to(angle + 360.0 * ((@turn.value - angle) / 360.0).round())
+}
+
 pub fn Mount.shake(edit self) {
   if @move is :rolling(speed) { @finish_roll(speed) }
   @move = :shaking(shake_ticks)

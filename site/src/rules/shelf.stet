@@ -1,4 +1,5 @@
 // The whole shelf in motion. It hangs on a pivot, and turns half a circle each way.
+import math { tau }
 import ./can { Can }
 import ./parts { Parts }
 import ./spring { Spring }
@@ -7,16 +8,58 @@ import ./voice { Tone }
 pub const can_count = 6
 pub type Spot = Int where 0 <= it < can_count
 
+const rock_degrees = 65.0
+const ticks_per_rock = 1000
+const stampede_gap_ticks = 110
+
+// What the shelf is doing by itself, and for how many ticks it has been doing it.
+type Routine = idle | rocking(ticks: Int) | stampeding(ticks: Int)
+
 pub type Shelf {
   pub cans: List<Can> = List.filled(can_count, Can()),
   pub readonly tilt: Spring = Spring {},
+  routine: Routine = :idle,
 }
 
 pub fn Shelf.new() -> Shelf { Shelf {} }
 
-pub fn Shelf.is_at_rest(self) -> Bool { @tilt.is_at_rest() and @cans.all(it => it.is_at_rest()) }
+pub fn Shelf.is_at_rest(self) -> Bool {
+  @routine is :idle and @tilt.is_at_rest() and @cans.all(it => it.is_at_rest())
+}
 
 pub fn Shelf.flip(edit self, spot: Spot) { @cans[spot].flip(@tilt.target) }
+
+pub fn Shelf.is_rocking(self) -> Bool { @routine is :rocking(_) }
+
+pub fn Shelf.tilt_to(edit self, degrees: F64) {
+  @routine = :idle
+  @tilt.target = degrees.clamp(-180.0, 180.0)
+}
+
+// Cans that are lying down are stood on end first, or turning over would leave them level.
+pub fn Shelf.turn_over(edit self) {
+  @tilt_to(if @tilt.target.abs() > 90.0 { 0.0 } else { 180.0 })
+  for edit it in @cans {
+    it.mount.set_at(180.0 * (it.mount.turn.target / 180.0).round())
+  }
+}
+
+pub fn Shelf.tidy(edit self) {
+  @tilt_to(0.0)
+  for edit it in @cans { it.mount.set_at(0.0) }
+}
+
+// Lays the cans on their sides, so that the weights slide to and fro like those of a seesaw.
+pub fn Shelf.rock(edit self) {
+  for edit it in @cans { it.mount.set_at(90.0) }
+  @routine = :rocking(0)
+}
+
+// Flips the cans one after another.
+pub fn Shelf.stampede(edit self) {
+  if @is_rocking() { @tilt_to(0.0) }
+  @routine = :stampeding(0)
+}
 
 // Moves on by one frame, and returns what each can should sound like until the next. A can that
 // paused at any time in the frame is silent for it, so that no gap in a stutter is lost.
@@ -52,5 +95,22 @@ fn Shelf.tick(edit self, herd: [Parts]) {
   claim @cans.size == herd.size
   claim every spot in 0..@cans.size { has_enough_air(@cans[spot], herd[spot]) }
 
+  @follow_routine()
+  @tilt.tick(7.0)
   for spot in 0..@cans.size { @cans[spot].tick(herd[spot], @tilt.value) }
+}
+
+fn Shelf.follow_routine(edit self) {
+  match @routine {
+    :idle => {}
+    :rocking(ticks) => {
+      @tilt.target = rock_degrees * (tau * F64(ticks) / F64(ticks_per_rock)).sin()
+      @routine = :rocking((ticks + 1) % ticks_per_rock)
+    }
+    :stampeding(ticks) => {
+      spot = ticks / stampede_gap_ticks
+      if ticks % stampede_gap_ticks == 0 { @flip(spot) }
+      @routine = if spot == can_count - 1 { :idle } else { :stampeding(ticks + 1) }
+    }
+  }
 }

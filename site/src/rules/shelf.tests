@@ -27,3 +27,39 @@ test "a stutter is heard on fast screens and slow ones" {
   toy.cans[spot].mount.shake()
   expect calls(edit toy, 4, ticks_a_frame: each(1, 4, 8))[spot] >= 10
 }
+
+test "turning the shelf over makes every can call, and so does turning it back" {
+  var toy = Shelf()
+  for angle in [180.0, 0.0] {
+    toy.turn_over()
+    expect calls(edit toy, 7) == [1, 1, 1, 1, 1, 1] and toy.tilt.value == angle
+  }
+}
+
+test "a slight slope is only enough for the lighter reeds" {
+  var toy = Shelf()
+  toy.tilt_to(85.0)
+  expect calls(edit toy, 3) == [0, 0, 0, 0, 0, 0]
+
+  // By hand, 115° pulls with 0.42 g. Buttercup gets 27 mL/s of the 37 she needs, and Dolly 23
+  // of 18.
+  toy.tilt_to(115.0)
+  expect calls(edit toy, 12) == [0, 1, 1, 1, 0, 0]
+}
+
+test "a stampede flips each can once, in turn" {
+  var toy = Shelf()
+  toy.stampede()
+  expect calls(edit toy, 1) == [1, 1, 0, 0, 0, 0]
+  _ = calls(edit toy, 7)
+  expect toy.cans.all(it => it.mount.turn.value == 180.0) and toy.is_at_rest()
+}
+
+test "rocking keeps every can calling until the shelf is tidied" {
+  var toy = Shelf()
+  toy.rock()
+  expect calls(edit toy, 8).all(count => count >= 4)
+  toy.tidy()
+  _ = calls(edit toy, 7)
+  expect toy.is_at_rest() and toy.cans.all(it => it.mount.turn.value == 0.0)
+}

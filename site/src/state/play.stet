@@ -30,3 +30,12 @@ pub fn flip(spot: Spot) {
   herd.choose(spot)
   @toy.flip(spot)
 }
+
+pub fn tilt_to(degrees: F64) { @toy.tilt_to(degrees) }
+pub fn turn_over() { @toy.turn_over() }
+pub fn stampede() { @toy.stampede() }
+pub fn tidy() { @toy.tidy() }
+
+pub fn toggle_rocking() {
+  if @toy.is_rocking() { @toy.tidy() } else { @toy.rock() }
+}

@@ -1,0 +1,30 @@
+// The controls that move every can at once.
+import icons { Icon }
+import ../state/play
+
+pub view ShelfControls() {
+  live degrees = play.toy.tilt.target.round().to_int_clamped()
+
+  <div class="shelf-controls" role="group" aria-label="The whole shelf">
+    <button class="primary" on.click={play.turn_over()}>
+      <Icon name={icons.refresh_cw}/>"Turn over"
+    </button>
+    <button on.click={play.stampede()}><Icon name={icons.footprints}/>"Stampede"</button>
+    <button aria-pressed={play.toy.is_rocking()} on.click={play.toggle_rocking()}>
+      <Icon name={icons.rocking_chair}/>"Rock"
+    </button>
+    <button on.click={play.tidy()}><Icon name={icons.layout_grid}/>"Tidy up"</button>
+    <div class="tilt">
+      <label for="tilt">"Tilt"</label>
+      <input
+        id="tilt"
+        type="range"
+        min="-180"
+        max="180"
+        value={@degrees}
+        on.input={play.tilt_to(F64(value))}
+      />
+      <span class="number">"{@degrees}°"</span>
+    </div>
+  </div>
+}
