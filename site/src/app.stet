@@ -1,20 +1,19 @@
 import icons { Icon }
+import widgets/toasts
 import ./state/speaker
 import ./views/shelf_controls { ShelfControls }
 import ./views/stage { Stage }
+
+with speaker.AudioDevice = speaker.WebAudio {}
 
 view Page() {
   <main class="light">
     <Masthead/>
     <div class="playroom">
-      if speaker.is_unavailable {
-        <p class="alert warning" role="alert">
-          "This browser won't play the cans' sound, but you can still watch them work."
-        </p>
-      }
       <Stage/>
       <ShelfControls/>
     </div>
+    <toasts.ToastList/>
   </main>
 }
 

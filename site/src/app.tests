@@ -1,6 +1,7 @@
 import test_tabs { css, open_tab, wait }
+import ./helpers { NoAudio }
 
-with test_tabs
+with test_tabs, speaker.AudioDevice = NoAudio {}
 
 test "the shelf opens with six quiet cans" {
   tab = open_tab("/")
@@ -65,4 +66,11 @@ test "rocking stops when it's pressed again, or when the shelf is given other wo
     tab.click(stopper)
     expect tab.attribute("Rock", "aria-pressed") == "false" and tab.value("Tilt") == "0"
   }
+}
+
+test "a browser that has no sound says so" {
+  tab = open_tab("/")
+  expect tab.count(css(".toast")) == 0
+  tab.click("Flip Zorp")
+  expect tab.has_text(css(".toast"), "won't play the cans' sound")
 }

@@ -1,14 +1,29 @@
 // Carries the cans' tones to the choir, which lives on the browser's audio thread.
 import browser
 import sound
+import widgets/toasts
 import ../rules/shelf { can_count }
 import ../rules/voice { Tone }
 import ../sound/choir { Choir }
 import ../sound/filter { sample_rate }
 
-pub var is_on = true
-pub var is_unavailable = false
+// This is a port so that a test can take the sound away.
+pub port AudioDevice {
+  open() -> AudioContext?
+}
 
+pub data WebAudio {}
+
+pub WebAudio is AudioDevice {
+  fn open(self) -> AudioContext? {
+    if not window.supports("AudioContext") { return none }
+    AudioContext(sample_rate: sample_rate) catch _ { return none }
+  }
+}
+
+pub var is_on = true
+
+var is_unavailable = false
 var audio: AudioContext? = none
 var unsent: List<Tone?>? = none
 
@@ -23,14 +38,18 @@ task wake_on_any_press {
 action wake() {
   overlap if running
 
-  if not window.supports("AudioContext") {
-    @is_unavailable = true
-    return
-  }
+  if @is_unavailable { return }
+  if @audio is none { @audio = AudioDevice.open() }
+  context = @audio else return give_up()
+  await context.resume() catch _ { give_up() }
+}
 
-  if @audio is none { @audio = AudioContext(sample_rate: sample_rate) }
-  context = @audio else return
-  await context.resume() catch _ { @is_unavailable = true }
+fn give_up() {
+  @is_unavailable = true
+  toasts.show(
+    "This browser won't play the cans' sound, but you can still watch them.",
+    kind: :warning,
+  )
 }
 
 pub fn toggle() { @is_on = not @is_on }
@@ -50,7 +69,7 @@ task feed_choir {
     Choir.fill,
     channels: 2,
   ) else {
-    @is_unavailable = true
+    give_up()
     return
   }
 
