@@ -21,7 +21,9 @@ view Masthead() {
   <header>
     <hgroup>
       <h1>"A Herd of Moo Cans"</h1>
-      <p>"Tap a can to flip it."</p>
+      <p>
+        "Tap a can to flip it. Drag it sideways to tip it, up and down to shake it, or flick it to roll."
+      </p>
     </hgroup>
     <button
       class="icon"

@@ -1,7 +1,17 @@
 /* The shelf. */
-.stage { flex: 1 1 auto; width: 100%; min-height: 0; overflow: visible; user-select: none; -webkit-user-select: none }
+.stage {
+  flex: 1 1 auto;
+  width: 100%;
+  min-height: 0;
+  overflow: visible;
+  touch-action: none;
+  -webkit-user-select: none;
+  user-select: none;
+}
+
 .stage text { font-family: var(--font-heading); font-weight: 700; text-anchor: middle; fill: var(--ink) }
 
+.cabinet { cursor: grab }
 .frame { fill: #cf9355; stroke: var(--ink); stroke-width: 4 }
 .grain { stroke: #b57a40; stroke-width: 2.5; stroke-linecap: round }
 .backboard { fill: #6b4226; stroke: #4b2c19; stroke-width: 4 }

@@ -31,6 +31,18 @@ pub fn flip(spot: Spot) {
   @toy.flip(spot)
 }
 
+pub fn grab(spot: Spot) {
+  herd.choose(spot)
+  @toy.cans[spot].mount.grab()
+}
+
+pub fn drag(spot: Spot, turned: F64, lifted: F64) {
+  tilt = @toy.tilt.value
+  @toy.cans[spot].mount.drag(tilt, turned, lifted)
+}
+
+pub fn release(spot: Spot) { @toy.cans[spot].mount.release() }
+
 pub fn tilt_to(degrees: F64) { @toy.tilt_to(degrees) }
 pub fn turn_over() { @toy.turn_over() }
 pub fn stampede() { @toy.stampede() }

@@ -1,5 +1,6 @@
 // The shelf and its cans.
 import ../rules/shelf { Spot, can_count }
+import ../state/hands
 import ../state/herd
 import ../state/play
 import ./bubble { Bubble }
@@ -18,6 +19,9 @@ pub view Stage() {
     viewBox="{-stage_width / 2.0} {-stage_height / 2.0} {stage_width} {stage_height}"
     role="group"
     aria-label="The shelf"
+    on.pointermove={hands.follow(event)}
+    on.pointerup={hands.let_go(event.id)}
+    on.pointercancel={hands.let_go(event.id)}
   >
     <g class="shelf" transform="scale({zoom(@tilt).to_fixed(3)}) rotate({@tilt.to_fixed(1)})">
       <Cabinet/>
@@ -59,8 +63,9 @@ fn center_of(spot: Spot) -> (F64, F64) {
   (F64(spot % 3 - 1) * 252.0, F64(spot / 3) * 284.0 - 146.0)
 }
 
+// An empty on.pointermove keeps the pointer while it's down, and its moves bubble to the stage.
 view Cabinet() {
-  <g class="cabinet">
+  <g class="cabinet" on.pointerdown={hands.press_shelf(event)} on.pointermove={}>
     <rect
       class="frame"
       x={-shelf_width / 2.0}
@@ -97,7 +102,9 @@ view Cubby(spot: Spot) {
       role="button"
       tabindex="0"
       aria-label="Flip {@design.title()}"
-      on.click={play.flip(spot)}
+      on.pointerdown={hands.press_can(spot, event)}
+      on.pointermove={}
+      on.click={hands.click_can(spot)}
       on.keydown.enter={play.flip(spot)}
       on.keydown.space.prevent={play.flip(spot)}
     >

@@ -1,0 +1,79 @@
+import test_tabs { BrowserTab, css, open_tab, wait }
+import ./helpers { NoAudio }
+import ./state/speaker
+
+with test_tabs, speaker.AudioDevice = NoAudio {}
+
+// A test points in the stage's own units, and this is how many of them there are to a pixel.
+fn units_per_pixel(tab: BrowserTab) -> F64 {
+  box = tab.bounding_box(css(".stage"))
+  max(860.0 / box.width, 660.0 / box.height)
+}
+
+// Moves the pointer to this many pixels from the stage's center.
+fn point(tab: BrowserTab, x: F64, y: F64) {
+  pixel = units_per_pixel(tab)
+  tab.point_at(css(".stage"), x * pixel, y * pixel)
+}
+
+fn dollys_angle(tab: BrowserTab) -> Text? { tab.attribute(css("#spot-2 .turning"), "transform") }
+
+fn open_stage() -> BrowserTab {
+  tab = open_tab("/")
+  tab.resize(1280, 800)
+  tab.set_frame_rate(10)
+  tab
+}
+
+test "dragging tips a can without flipping it, and the next tap flips it" {
+  tab = open_stage()
+  point(tab, 0.0, -140.0)
+  tab.pointer_down()
+  point(tab, 50.0, -140.0)
+  wait(1s)
+  tab.pointer_up()
+  point(tab, 90.0, -140.0)
+  wait(1s)
+  expect dollys_angle(tab) == "rotate(65.0)"
+  tab.click("Flip Dolly")
+  wait(2s)
+  expect dollys_angle(tab) == "rotate(180.0)"
+}
+
+test "a tap that wobbles a little still flips" {
+  tab = open_stage()
+  point(tab, 0.0, -140.0)
+  tab.pointer_down()
+  point(tab, 3.0, -138.0)
+  tab.pointer_up()
+  wait(2s)
+  expect dollys_angle(tab) == "rotate(180.0)"
+}
+
+test "two fingers tip two cans, and a canceled touch lets go of both" {
+  tab = open_stage()
+  (stage, pixel) = (css(".stage"), units_per_pixel(tab))
+  tab.finger_down(stage, -250.0, -140.0)
+  tab.finger_down(stage, 0.0, -140.0, finger: 2)
+  tab.finger_move(stage, -250.0 - 20.0 * pixel, -180.0)
+  tab.finger_move(stage, 30.0 * pixel, -180.0, finger: 2)
+  wait(1s)
+  expect tab.attribute(css("#spot-1 .turning"), "transform") == "rotate(-26.0)"
+  expect dollys_angle(tab) == "rotate(39.0)"
+  seated = css(`.turning > [transform="translate(0 0.0)"]`)
+  expect tab.count(seated) == 4
+  tab.cancel_touch()
+  wait(1s)
+  expect tab.count(seated) == 6
+}
+
+test "dragging the woodwork turns the shelf with the pointer" {
+  tab = open_stage()
+  point(tab, -120.0, 0.0)
+  tab.pointer_down()
+  point(tab, -120.0, -120.0)
+  expect tab.value("Tilt") == "45"
+  tab.pointer_up()
+  point(tab, 0.0, -120.0)
+  expect tab.value("Tilt") == "45"
+}

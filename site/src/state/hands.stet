@@ -1,0 +1,78 @@
+// Turns the pointers on the stage into taps and drags. Each finger can hold something of its own.
+import page
+import ../rules/shelf { Spot }
+import ./play
+
+// A press that strays no more pixels than this is a tap.
+const tap_slack = 7.0
+const degrees_per_pixel = 1.3
+
+// Closer than this to the pivot, a pointer's bearing swings too wildly to follow.
+const pivot_pixels = 24.0
+
+type Grip =
+  | pressing(spot: Spot, x: F64, y: F64)
+  | holding(spot: Spot, x: F64, y: F64)
+  | tilting(bearing: F64?)
+
+var grips = Map<Int, Grip>()
+
+// A drag ends in a click too, which mustn't flip the can.
+var was_dragged = false
+
+pub fn press_can(spot: Spot, event: PointerEvent) {
+  @was_dragged = false
+  if event.button == 0 {
+    @grips[event.id] = :pressing(spot, event.client_x, event.client_y)
+  }
+}
+
+pub fn click_can(spot: Spot) {
+  if not @was_dragged { play.flip(spot) }
+  @was_dragged = false
+}
+
+pub fn press_shelf(event: PointerEvent) {
+  if event.button == 0 { @grips[event.id] = :tilting(bearing_of(event)) }
+}
+
+pub fn follow(event: PointerEvent) {
+  grip = copy @grips.get(event.id) else return
+  match grip {
+    :pressing(spot, x, y) => {
+      if (event.client_x - x).hypot(event.client_y - y) <= tap_slack { return }
+      @was_dragged = true
+      @grips[event.id] = :holding(spot, x, y)
+      play.grab(spot)
+      follow(event)
+    }
+    :holding(spot, x, y) =>
+      play.drag(spot, (event.client_x - x) * degrees_per_pixel, y - event.client_y)
+    :tilting(last_bearing) => {
+      bearing = bearing_of(event)
+      @grips[event.id] = :tilting(bearing)
+      (some(from), some(to)) = (last_bearing, bearing) else return
+      play.tilt_to(play.toy.tilt.target + (to - from + 180.0).floor_mod(360.0) - 180.0)
+    }
+  }
+}
+
+// The pointer's direction from the shelf's pivot, which is at the center of the stage.
+fn bearing_of(event: PointerEvent) -> F64? {
+  stage = try page.rect(".stage")
+  x = event.client_x - stage.x - stage.width / 2.0
+  y = event.client_y - stage.y - stage.height / 2.0
+  if x.hypot(y) < pivot_pixels { none } else { y.atan2(x).to_degrees() }
+}
+
+pub fn let_go(pointer: Int) {
+  if @grips.swap_remove(pointer) is some(:holding(spot, _, _)) { play.release(spot) }
+}
+
+// A button that's released in another window is never reported.
+task let_go_on_leaving {
+  loop {
+    await Window.wait_for(["blur"])
+    for pointer in @grips.keys() { let_go(pointer) }
+  }
+}
