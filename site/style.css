@@ -1,4 +1,5 @@
 @import "stet/look";
+@import "./styles/bench.css";
 @import "./styles/can.css";
 @import "./styles/stage.css";
 

@@ -1,6 +1,7 @@
 import icons { Icon }
 import widgets/toasts
 import ./state/speaker
+import ./views/bench { Bench }
 import ./views/shelf_controls { ShelfControls }
 import ./views/stage { Stage }
 
@@ -12,6 +13,9 @@ view Page() {
     <div class="playroom">
       <Stage/>
       <ShelfControls/>
+    </div>
+    <div class="workshop">
+      <Bench/>
     </div>
     <toasts.ToastList/>
   </main>

@@ -31,6 +31,9 @@ pub fn flip(spot: Spot) {
   @toy.flip(spot)
 }
 
+pub fn shake(spot: Spot) { @toy.cans[spot].mount.shake() }
+pub fn roll(spot: Spot) { @toy.cans[spot].mount.roll() }
+
 pub fn grab(spot: Spot) {
   herd.choose(spot)
   @toy.cans[spot].mount.grab()

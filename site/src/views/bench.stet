@@ -1,0 +1,98 @@
+// The workbench, where the chosen can's parts are changed.
+import icons { Icon }
+import ../rules/design { longest_name }
+import ../rules/parts { Opening, Parts }
+import ../state/herd
+import ../state/play
+import ./costume { Mouth }
+
+pub view Bench() {
+  live parts = herd.chosen.parts
+
+  <section class="panel" aria-label="Workbench">
+    <div class="naming creature-{@parts.creature().name}">
+      <input
+        key={herd.chosen_spot}
+        aria-label="Name"
+        placeholder="Nameless"
+        autocomplete="off"
+        maxlength={longest_name}
+        value={herd.chosen.name}
+        on.input={herd.rename(value)}
+      />
+      <span class="species">{@parts.creature().name}</span>
+    </div>
+    <div class="buttons">
+      <button on.click={play.flip(herd.chosen_spot)}>
+        <Icon name={icons.arrow_down_up}/>"Flip"
+      </button>
+      <button on.click={play.shake(herd.chosen_spot)}><Icon name={icons.vibrate}/>"Shake"</button>
+      <button on.click={play.roll(herd.chosen_spot)}><Icon name={icons.rotate_cw}/>"Roll"</button>
+    </div>
+    <Sliders parts={@parts} on.refit={herd.refit(value)}/>
+    <Openings fitted={@parts.opening} on.pick={herd.refit(Parts { ..@parts, opening: value })}/>
+  </section>
+}
+
+view Sliders(parts: Parts, on.refit: Parts) {
+  <Part id="weight" label="Weight" hint="Heavier blows harder" reading="{parts.weight} g">
+    <input
+      id="weight"
+      type="range"
+      min="20"
+      max="200"
+      value={parts.weight}
+      on.input={on.refit(Parts { ..parts, weight: value })}
+    />
+  </Part>
+  <Part id="leak" label="Leak" hint="Leakier is quick and faint" reading="{parts.leak}%">
+    <input
+      id="leak"
+      type="range"
+      min="0"
+      max="100"
+      value={parts.leak}
+      on.input={on.refit(Parts { ..parts, leak: value })}
+    />
+  </Part>
+  <Part id="reed" label="Reed" hint="Visitor, then lamb, then cow" reading="{parts.reed} mm">
+    <input
+      id="reed"
+      type="range"
+      min="4"
+      max="40"
+      value={parts.reed}
+      on.input={on.refit(Parts { ..parts, reed: value })}
+    />
+  </Part>
+}
+
+view Part(id: Literal, label: Str, hint: Str, reading: Str, children: view()) {
+  <div class="part">
+    <label for={id}>{label}</label>
+    <small>{hint}</small>
+    <span class="reading number">{reading}</span>
+    children()
+  </div>
+}
+
+view Openings(fitted: Opening, on.pick: Opening) {
+  <fieldset class="openings">
+    <legend>"Opening"</legend>
+    for opening in Opening.all {
+      <label>
+        <input
+          type="radio"
+          name="opening"
+          aria-label="{opening.name}, {opening.vowel}"
+          checked={opening == fitted}
+          on.change={on.pick(opening)}
+        />
+        <svg viewBox="-24 -16 48 32" aria-hidden="true">
+          <Mouth opening={opening} openness={0.6}/>
+        </svg>
+        {opening.vowel}
+      </label>
+    }
+  </fieldset>
+}

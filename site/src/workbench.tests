@@ -1,0 +1,67 @@
+import test_tabs { css, open_tab, wait }
+import ./helpers { NoAudio }
+import ./state/speaker
+
+with test_tabs, speaker.AudioDevice = NoAudio {}
+
+test "a name plate puts its can on the bench without flipping it" {
+  tab = open_tab("/")
+  expect tab.texts(css(".reading")) == ["120 g", "10%", "32 mm"]
+  tab.click("Work on Dolly")
+  wait(500ms)
+  expect tab.value("Name") == "Dolly" and tab.is_checked("slot, eh")
+  expect tab.texts(css(".reading")) == ["130 g", "45%", "13 mm"]
+  expect tab.count(css(".sounding")) == 0
+}
+
+test "new parts are drawn in the chosen can, and in no other" {
+  tab = open_tab("/")
+  tab.click("Work on Dolly")
+  tab.type("Weight", "200")
+  tab.type("Leak", "100")
+  tab.type("Reed", "40")
+  tab.click("wide, ah")
+  expect tab.attribute(css("#spot-2 .lead"), "height") == "28"
+  expect tab.attribute(css("#spot-2 .leak"), "width") == "16"
+  expect tab.attribute(css("#spot-2 .reed"), "x2") == "76"
+  expect tab.attribute(css("#spot-2 .mouth"), "data-opening") == "wide"
+  tab.click("Work on Buttercup")
+  expect tab.texts(css(".reading")) == ["120 g", "10%", "32 mm"] and tab.is_checked("round, oo")
+}
+
+test "the reed's length decides the creature" {
+  tab = open_tab("/")
+  for (reed, creature) in [(8, "visitor"), (9, "lamb"), (19, "lamb"), (20, "cow")] {
+    tab.type("Reed", "{reed}")
+    expect tab.texts(css(".species")) == [creature]
+    expect tab.count(css("#spot-1 .cutaway.creature-{creature}")) == 1
+  }
+}
+
+test "a reed falls silent at once if its air is taken away in the middle of a call" {
+  tab = open_tab("/")
+  tab.click("Flip")
+  wait(600ms)
+  expect tab.count(css(".sounding")) == 1
+  tab.type("Leak", "100")
+  tab.type("Weight", "20")
+  wait(40ms)
+  expect tab.count(css(".sounding")) == 0
+}
+
+test "Shake stutters, and Roll goes three times round" {
+  tab = open_tab("/")
+  tab.set_frame_rate(20)
+  tab.click("Shake")
+  wait(2s)
+  expect tab.texts(css(".bubble")) == ["Mo-mo-mo-mo-mo-mo"]
+  tab.click("Roll")
+  wait(5s)
+  expect tab.attribute(css("#spot-1 .turning"), "transform") == "rotate(1080.0)"
+}
+
+test "a can whose name is rubbed out is Nameless" {
+  tab = open_tab("/")
+  tab.type("Name", "  ")
+  expect tab.texts(css("#spot-1 .name-plate")) == ["Nameless"]
+}

@@ -1,0 +1,92 @@
+/* The workbench, and the panels beside it. */
+.workshop {
+  grid-area: bench;
+  display: grid;
+  align-content: safe center;
+  gap: 0.75rem;
+  overflow-y: auto;
+  scrollbar-width: thin;
+  scrollbar-color: #fff6 transparent;
+}
+
+.panel {
+  display: grid;
+  grid-template-columns: minmax(0, 1fr);
+  gap: 0.6rem;
+  padding: 0.8rem 1rem;
+  border: 3px solid var(--ink);
+  border-radius: 18px;
+  background: var(--paper);
+
+  h2, p { margin: 0 }
+  small { color: #6f5b4c }
+}
+
+.buttons { display: flex; gap: 0.4rem }
+.buttons > button { flex: 1 1 auto; padding-inline: 0.5rem }
+
+.naming {
+  display: flex;
+  align-items: center;
+  gap: 0.75rem;
+
+  input {
+    flex: 1;
+    min-width: 0;
+    padding: 0 0.1rem;
+    border: 0;
+    border-bottom: 2px dashed #d9c49b;
+    border-radius: 0;
+    background: none;
+    box-shadow: none;
+    color: inherit;
+    font: 700 1.45rem var(--font-heading);
+  }
+}
+
+.species {
+  padding: 0.15rem 0.7rem;
+  border: 2px solid var(--field);
+  border-radius: 1rem;
+  background: color-mix(in srgb, var(--field) 25%, white);
+  font-weight: 700;
+}
+
+.part {
+  display: grid;
+  grid-template-columns: auto 1fr auto;
+  align-items: baseline;
+  gap: 0 0.5rem;
+
+  input { grid-column: 1 / -1; width: 100%; height: 1.5rem; min-height: 0; margin: 0 }
+}
+
+.part label, .reading, .openings legend { font-weight: 700 }
+
+.openings {
+  display: grid;
+  grid-template-columns: repeat(5, 1fr);
+  gap: 0.4rem;
+  margin: 0;
+  padding: 0;
+  border: 0;
+
+  legend { margin-bottom: 0.3rem; padding: 0 }
+  svg { width: 2.6rem; height: 1.7rem }
+
+  label {
+    position: relative;
+    display: flex;
+    flex-direction: column;
+    align-items: center;
+    gap: 0;
+    padding: 0.15rem;
+    border: 2px solid #e6d6b4;
+    border-radius: var(--radius);
+  }
+
+  /* The real radio button lies unseen over its picture. */
+  input { position: absolute; inset: 0; width: 100%; height: 100%; margin: 0; opacity: 0; cursor: pointer }
+  label:has(:checked) { border-color: var(--ink); background: #f7b1a8 }
+  label:has(:focus-visible) { outline: 2px solid var(--ink); outline-offset: 2px }
+}
