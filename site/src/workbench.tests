@@ -65,3 +65,29 @@ test "a can whose name is rubbed out is Nameless" {
   tab.type("Name", "  ")
   expect tab.texts(css("#spot-1 .name-plate")) == ["Nameless"]
 }
+
+test "the chart tells what a flip will do, and the gauge follows the real one" {
+  tab = open_tab("/")
+  expect tab.texts(css("figcaption > *")) == ["“Moooooooo”", "1.7 s, up to 132 Hz (C3)"]
+  expect tab.texts(css(".need-label")) == ["reed starts at 37 mL/s"]
+  expect tab.attribute(css(".need"), "y1") == "-29.6"
+  expect tab.attribute(css("#gauge"), "height") == "0"
+  tab.click("Flip")
+  wait(1s)
+
+  // That's 68 mL/s, at 1.25 to a unit.
+  expect tab.attribute(css("#gauge.enough"), "height") == "54"
+}
+
+test "a can that's too weak for its reed says why, and sinks in silence" {
+  tab = open_tab("/")
+  tab.type("Weight", "20")
+
+  // By hand, 60 × 70 × 950 / 4400 steps a tick is 34 mL/s, and the leak takes a quarter.
+  expect tab.has_text(css("figcaption"), "The air only reaches 25 mL/s.")
+  expect tab.texts(css(".second")) == ["0 s", "1 s", "2 s", "3 s", "4 s", "5 s"]
+  tab.click("Flip")
+  wait(1s)
+  expect tab.attribute(css("#gauge.too-weak"), "height") == "20"
+  expect tab.count(css(".sounding")) == 0 and tab.count(css(".bubble")) == 0
+}

@@ -90,3 +90,21 @@
   label:has(:checked) { border-color: var(--ink); background: #f7b1a8 }
   label:has(:focus-visible) { outline: 2px solid var(--ink); outline-offset: 2px }
 }
+
+.airflow {
+  margin: 0;
+
+  svg { display: block; width: 100%; max-height: 10rem }
+  text { font-size: 10.5px; fill: #6f5b4c }
+  .grid-line { stroke: #e2d1ac }
+  .tube { fill: #efe3c6 }
+  .too-weak { fill: #bcd6d5 }
+  .enough { fill: var(--brass) }
+  .need { stroke: #a23522; stroke-dasharray: 4 3 }
+  .need-label { fill: #7d2314; text-anchor: end }
+
+  /* Its height is fixed, so that the sliders below don't move while they're being dragged. */
+  figcaption { display: flex; align-items: center; justify-content: space-between; gap: 0.75rem; height: 2.3rem; margin: 0 }
+  strong { flex: none; max-width: 58%; overflow: hidden; color: var(--ink); font: 700 1rem var(--font-heading); text-overflow: ellipsis; white-space: nowrap }
+  small { font-size: 0.75rem; line-height: 1.15; text-align: end }
+}

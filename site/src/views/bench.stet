@@ -4,6 +4,7 @@ import ../rules/design { longest_name }
 import ../rules/parts { Opening, Parts }
 import ../state/herd
 import ../state/play
+import ./airflow { Airflow }
 import ./costume { Mouth }
 
 pub view Bench() {
@@ -29,6 +30,7 @@ pub view Bench() {
       <button on.click={play.shake(herd.chosen_spot)}><Icon name={icons.vibrate}/>"Shake"</button>
       <button on.click={play.roll(herd.chosen_spot)}><Icon name={icons.rotate_cw}/>"Roll"</button>
     </div>
+    <Airflow parts={@parts} flow_now={play.toy.cans[herd.chosen_spot].works.flow(@parts)}/>
     <Sliders parts={@parts} on.refit={herd.refit(value)}/>
     <Openings fitted={@parts.opening} on.pick={herd.refit(Parts { ..@parts, opening: value })}/>
   </section>
