@@ -61,7 +61,7 @@
   input { grid-column: 1 / -1; width: 100%; height: 1.5rem; min-height: 0; margin: 0 }
 }
 
-.part label, .reading, .openings legend { font-weight: 700 }
+.part b, .reading, .openings legend { font-weight: 700 }
 
 .openings {
   display: grid;

@@ -1,10 +1,17 @@
 // A design is a can as it's kept: a name and its parts, with no motion.
+import json { Json }
 import ./parts { Grams, Millimeters, Opening, Parts, Percent }
 
 pub const longest_name = 16
 pub type Name = Text where it.char_count() <= longest_name
 
 pub data Design { name: Name, parts: Parts }
+pub Design is Json
+
+// A can that's saved comes back with the same name and exactly the same parts.
+pub proof fn comes_back_the_same(saved: Design) {
+  claim json.try_decode<Design>(json.encode(saved)) == saved
+}
 
 pub fn Design.title(self) -> Text {
   if @name.is_blank() { "Nameless" } else { @name.trim() }

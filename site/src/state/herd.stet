@@ -1,13 +1,56 @@
-// Which cans are on the shelf, and which of them is on the workbench.
+// Which cans are on the shelf, and which of them is on the workbench. The browser keeps the shelf.
+import json { Json }
+import storage
+import extra/undo
 import ../rules/design { Design, Name, first_herd }
 import ../rules/parts { Parts }
-import ../rules/shelf { Spot }
+import ../rules/shelf { Spot, can_count }
 
-pub var designs: List<Design> = first_herd
+data Lineup { designs: List<Design> } where designs.size == can_count
+Lineup is Json
+
+data Placed { spot: Spot, can: Design }
+
+var history = undo.History<Placed>.new()
+
+// The many changes of one slide, or of one burst of typing, are undone together.
+var is_mid_edit = false
+
+live lineup =
+  storage.slot("shelf", Lineup { designs: first_herd }, on.outside_change: forget_history())
+
 pub var chosen_spot: Spot = 0
+pub live designs = @lineup.value.designs
 pub live chosen = @designs[@chosen_spot]
+pub live can_undo = @history.can_undo()
 
-pub fn choose(spot: Spot) { @chosen_spot = spot }
+pub fn choose(spot: Spot) {
+  finish_edit()
+  @chosen_spot = spot
+}
 
-pub fn rename(name: Name) { @designs[@chosen_spot].name = name }
-pub fn refit(parts: Parts) { @designs[@chosen_spot].parts = parts }
+pub fn rename(name: Name) { alter(Design { ..@chosen, name }) }
+pub fn refit(parts: Parts) { alter(Design { ..@chosen, parts }) }
+pub fn finish_edit() { @is_mid_edit = false }
+
+pub fn undo_edit() {
+  var placed = Placed { spot: @chosen_spot, can: @chosen }
+  if not @history.undo(edit placed) { return }
+  choose(placed.spot)
+  store(placed.spot, placed.can)
+}
+
+fn alter(altered: Design) {
+  if altered == @chosen { return }
+  if not @is_mid_edit { @history.record(Placed { spot: @chosen_spot, can: @chosen }) }
+  @is_mid_edit = true
+  store(@chosen_spot, altered)
+}
+
+fn store(spot: Spot, can: Design) { @lineup.change(it => it.designs[spot] = can) }
+
+// Otherwise Undo could erase what another tab has done.
+fn forget_history() {
+  @history.clear()
+  finish_edit()
+}

@@ -10,7 +10,7 @@ import ./costume { Mouth }
 pub view Bench() {
   live parts = herd.chosen.parts
 
-  <section class="panel" aria-label="Workbench">
+  <section class="panel" aria-label="Workbench" on.change={herd.finish_edit()}>
     <div class="naming creature-{@parts.creature().name}">
       <input
         key={herd.chosen_spot}
@@ -22,6 +22,14 @@ pub view Bench() {
         on.input={herd.rename(value)}
       />
       <span class="species">{@parts.creature().name}</span>
+      <button
+        class="icon"
+        aria-label="Undo"
+        disabled={not herd.can_undo}
+        on.click={herd.undo_edit()}
+      >
+        <Icon name={icons.undo_2}/>
+      </button>
     </div>
     <div class="buttons">
       <button on.click={play.flip(herd.chosen_spot)}>
@@ -37,9 +45,9 @@ pub view Bench() {
 }
 
 view Sliders(parts: Parts, on.refit: Parts) {
-  <Part id="weight" label="Weight" hint="Heavier blows harder" reading="{parts.weight} g">
+  <Part label="Weight" hint="Heavier blows harder" reading="{parts.weight} g">
     <input
-      id="weight"
+      aria-label="Weight"
       type="range"
       min="20"
       max="200"
@@ -47,9 +55,9 @@ view Sliders(parts: Parts, on.refit: Parts) {
       on.input={on.refit(Parts { ..parts, weight: value })}
     />
   </Part>
-  <Part id="leak" label="Leak" hint="Leakier is quick and faint" reading="{parts.leak}%">
+  <Part label="Leak" hint="Leakier is quick and faint" reading="{parts.leak}%">
     <input
-      id="leak"
+      aria-label="Leak"
       type="range"
       min="0"
       max="100"
@@ -57,9 +65,9 @@ view Sliders(parts: Parts, on.refit: Parts) {
       on.input={on.refit(Parts { ..parts, leak: value })}
     />
   </Part>
-  <Part id="reed" label="Reed" hint="Visitor, then lamb, then cow" reading="{parts.reed} mm">
+  <Part label="Reed" hint="Visitor, then lamb, then cow" reading="{parts.reed} mm">
     <input
-      id="reed"
+      aria-label="Reed"
       type="range"
       min="4"
       max="40"
@@ -69,9 +77,9 @@ view Sliders(parts: Parts, on.refit: Parts) {
   </Part>
 }
 
-view Part(id: Literal, label: Str, hint: Str, reading: Str, children: view()) {
+view Part(label: Str, hint: Str, reading: Str, children: view()) {
   <div class="part">
-    <label for={id}>{label}</label>
+    <b>{label}</b>
     <small>{hint}</small>
     <span class="reading number">{reading}</span>
     children()
