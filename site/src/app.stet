@@ -4,6 +4,7 @@ import ./state/speaker
 import ./views/bench { Bench }
 import ./views/shelf_controls { ShelfControls }
 import ./views/stage { Stage }
+import ./views/stalls { Barn }
 
 with speaker.AudioDevice = speaker.WebAudio {}
 
@@ -16,6 +17,7 @@ view Page() {
     </div>
     <div class="workshop">
       <Bench/>
+      <Barn/>
     </div>
     <toasts.ToastList/>
   </main>

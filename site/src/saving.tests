@@ -53,3 +53,70 @@ test "a damaged shelf gives way to the first herd" {
   tab.reload()
   expect tab.value("Name") == "Buttercup" and tab.count(css(".cubby")) == 6
 }
+
+test "a saved can comes back with exactly the same parts, whatever became of the original" {
+  tab = open_tab("/")
+  build_mabel(tab)
+  tab.click("Save")
+  tab.type("Reed", "5")
+  expect tab.is_visible("Save")
+  wait(100ms)
+  tab.reload()
+  expect tab.texts(css(".stall small")) == ["173 g, 61% leak, 27 mm reed, “ee”"]
+  tab.click("Work on Zorp")
+  tab.click("Put Mabel on the shelf")
+  expect has_mabel_on_bench(tab) and tab.is_visible("Saved")
+  expect tab.texts(css("#spot-3 .name-plate")) == ["Mabel"]
+  tab.click("Undo")
+  expect tab.value("Name") == "Zorp"
+}
+
+test "saving twice keeps one copy, but a changed can never overwrites its namesake" {
+  tab = open_tab("/")
+  tab.click("Save")
+  tab.click("Saved")
+  expect tab.count(css(".stall")) == 1
+  tab.type("Leak", "11")
+  tab.click("Save")
+  tab.click("Work on Ambassador")
+  tab.click("Save")
+  expect tab.texts(css(".stall b")) == ["Ambassador", "Buttercup", "Buttercup"]
+}
+
+test "a can that's removed from the barn can be brought back" {
+  tab = open_tab("/")
+  tab.click("Save")
+  tab.click("Remove Buttercup")
+  expect tab.is_visible("The cans that you save will live here.")
+  tab.click("Bring back")
+  expect tab.texts(css(".stall small")) == ["120 g, 10% leak, 32 mm reed, “oo”"]
+}
+
+test "two tabs that save at once keep both cans" {
+  (first, second) = (open_tab("/"), open_tab("/"))
+  second.click("Work on Dolly")
+  first.click("Save")
+  second.click("Save")
+  wait(200ms)
+  expect first.texts(css(".stall b")) == ["Buttercup", "Dolly"]
+}
+
+test "a can isn't called saved when the browser has no room, and can be saved later" {
+  tab = open_tab("/")
+  tab.set_storage_full(true)
+  tab.click("Save")
+  wait(100ms)
+  expect not tab.is_visible("Saved")
+  tab.set_storage_full(false)
+  tab.click("Save")
+  wait(100ms)
+  tab.reload()
+  expect tab.is_visible("Saved") and tab.count(css(".stall")) == 1
+}
+
+test "parts can still be changed when the browser has no room" {
+  tab = open_tab("/")
+  tab.set_storage_full(true)
+  build_mabel(tab)
+  expect has_mabel_on_bench(tab)
+}

@@ -108,3 +108,25 @@
   strong { flex: none; max-width: 58%; overflow: hidden; color: var(--ink); font: 700 1rem var(--font-heading); text-overflow: ellipsis; white-space: nowrap }
   small { font-size: 0.75rem; line-height: 1.15; text-align: end }
 }
+
+.barn {
+  outline: none;
+
+  hgroup { display: flex; flex-flow: row wrap; align-items: baseline; gap: 0 0.6rem }
+  h2 { font: 700 1.1rem var(--font-heading) }
+  ul { margin: 0; padding: 0; list-style: none }
+  ul:not(:has(li)) { display: none }
+  li { display: flex; align-items: center; margin: 0; border-top: 1px solid #e6d6b4 }
+}
+
+.stall {
+  display: grid;
+  flex: 1;
+  grid-template-columns: 2.3rem 1fr;
+  gap: 0 0.6rem;
+  padding: 0.3rem 0.2rem;
+  text-align: start;
+
+  svg { grid-row: span 2; width: 100%; height: auto }
+  &:hover { background: #f7e9c6 }
+}

@@ -35,3 +35,7 @@ pub fn Parts.starting_flow(self) -> Int {
 
   (5 + @reed) * 1000
 }
+
+pub fn Parts.summary(self) -> Text {
+  "{@weight} g, {@leak}% leak, {@reed} mm reed, “{@opening.vowel}”"
+}

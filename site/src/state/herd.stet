@@ -33,6 +33,12 @@ pub fn rename(name: Name) { alter(Design { ..@chosen, name }) }
 pub fn refit(parts: Parts) { alter(Design { ..@chosen, parts }) }
 pub fn finish_edit() { @is_mid_edit = false }
 
+pub fn swap_in(can: Design) {
+  finish_edit()
+  alter(can)
+  finish_edit()
+}
+
 pub fn undo_edit() {
   var placed = Placed { spot: @chosen_spot, can: @chosen }
   if not @history.undo(edit placed) { return }

@@ -1,4 +1,5 @@
 // The moving shelf, and the clock that drives it.
+import ../rules/design { Design }
 import ../rules/shelf { Shelf, Spot }
 import ../rules/spring { tick_seconds }
 import ./herd
@@ -29,6 +30,12 @@ fn advance(ticks: Int) {
 pub fn flip(spot: Spot) {
   herd.choose(spot)
   @toy.flip(spot)
+}
+
+// Puts a can in the chosen one's place, and has it say hello.
+pub fn introduce(can: Design) {
+  herd.swap_in(can)
+  flip(herd.chosen_spot)
 }
 
 pub fn shake(spot: Spot) { @toy.cans[spot].mount.shake() }

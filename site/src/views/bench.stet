@@ -2,6 +2,7 @@
 import icons { Icon }
 import ../rules/design { longest_name }
 import ../rules/parts { Opening, Parts }
+import ../state/barn
 import ../state/herd
 import ../state/play
 import ./airflow { Airflow }
@@ -41,7 +42,22 @@ pub view Bench() {
     <Airflow parts={@parts} flow_now={play.toy.cans[herd.chosen_spot].works.flow(@parts)}/>
     <Sliders parts={@parts} on.refit={herd.refit(value)}/>
     <Openings fitted={@parts.opening} on.pick={herd.refit(Parts { ..@parts, opening: value })}/>
+    <Keeping/>
   </section>
+}
+
+view Keeping() {
+  live is_saved = barn.holds(herd.chosen)
+
+  <div class="buttons">
+    <button class.primary={not @is_saved} on.click={barn.save(herd.chosen)}>
+      if @is_saved {
+        <Icon name={icons.check}/>"Saved"
+      } else {
+        <Icon name={icons.warehouse}/>"Save"
+      }
+    </button>
+  </div>
 }
 
 view Sliders(parts: Parts, on.refit: Parts) {

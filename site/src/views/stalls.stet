@@ -1,0 +1,41 @@
+// The barn's list of saved cans.
+import icons { Icon }
+import ../state/barn { Stall }
+import ../state/herd
+import ../state/play
+import ./cutaway { Cutaway }
+
+pub view Barn() {
+  <section class="panel barn" aria-label="The barn" tabindex="-1">
+    <hgroup>
+      <h2>"The barn"</h2>
+      if not barn.stalls.is_empty() {
+        <small>"Pick one to take {herd.chosen.title()}’s place."</small>
+      } else if not barn.is_loading {
+        <small>"The cans that you save will live here."</small>
+      }
+    </hgroup>
+    <ul>
+      for stall in barn.stalls { <Saved stall={stall}/> }
+    </ul>
+  </section>
+}
+
+view Saved(stall: Stall) {
+  can = stall.can
+
+  <li>
+    <button
+      class="plain stall"
+      aria-label="Put {can.title()} on the shelf"
+      on.click={play.introduce(can)}
+    >
+      <svg viewBox="-92 -120 184 218" aria-hidden="true"><Cutaway parts={can.parts}/></svg>
+      <b>{can.title()}</b>
+      <small>{can.parts.summary()}</small>
+    </button>
+    <button class="icon ghost" aria-label="Remove {can.title()}" on.click={barn.remove(stall)}>
+      <Icon name={icons.x}/>
+    </button>
+  </li>
+}
