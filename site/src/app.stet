@@ -2,6 +2,7 @@ import icons { Icon }
 import widgets/toasts
 import ./state/speaker
 import ./views/bench { Bench }
+import ./views/delivery { Delivery }
 import ./views/shelf_controls { ShelfControls }
 import ./views/stage { Stage }
 import ./views/stalls { Barn }
@@ -19,6 +20,7 @@ view Page() {
       <Bench/>
       <Barn/>
     </div>
+    <Delivery/>
     <toasts.ToastList/>
   </main>
 }

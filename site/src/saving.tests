@@ -120,3 +120,32 @@ test "parts can still be changed when the browser has no room" {
   build_mabel(tab)
   expect has_mabel_on_bench(tab)
 }
+
+fn link_to_mabel() -> Text {
+  tab = open_tab("/")
+  build_mabel(tab)
+  tab.click("Copy link")
+  (_, query) = (tab.copied() else "").cut('?')
+  "/?{query else ""}"
+}
+
+test "a link carries a can to a friend's shelf" {
+  friend = open_tab(link_to_mabel(), browser: "friend")
+  expect friend.texts(css(".delivery small")) == ["173 g, 61% leak, 27 mm reed, “ee”"]
+  friend.click("Let it in")
+  expect has_mabel_on_bench(friend) and friend.address() == "/"
+}
+
+test "a can that's turned away changes nothing" {
+  friend = open_tab(link_to_mabel(), browser: "friend")
+  friend.click("No thanks")
+  expect friend.value("Name") == "Buttercup" and friend.count(css("dialog")) == 0
+}
+
+test "a link that's cut short, or has an impossible part, is refused" {
+  link = link_to_mabel()
+  friend = open_tab(if each(true, false) { link[..30] } else { link.replace("173", "999") })
+  expect friend.has_text(css(".delivery"), "damaged on the way")
+  friend.click("Go to the shelf")
+  expect friend.count(css("dialog")) == 0
+}

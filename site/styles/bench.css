@@ -130,3 +130,14 @@
   svg { grid-row: span 2; width: 100%; height: auto }
   &:hover { background: #f7e9c6 }
 }
+
+.delivery {
+  display: grid;
+  justify-items: center;
+  gap: 0.6rem;
+  text-align: center;
+
+  > svg { width: 10rem }
+  p { margin: 0 }
+  .buttons { justify-self: stretch }
+}

@@ -4,6 +4,7 @@ import ../rules/design { longest_name }
 import ../rules/parts { Opening, Parts }
 import ../state/barn
 import ../state/herd
+import ../state/links
 import ../state/play
 import ./airflow { Airflow }
 import ./costume { Mouth }
@@ -57,6 +58,7 @@ view Keeping() {
         <Icon name={icons.warehouse}/>"Save"
       }
     </button>
+    <button on.click={links.copy_link(herd.chosen)}><Icon name={icons.link}/>"Copy link"</button>
   </div>
 }
 

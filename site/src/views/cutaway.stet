@@ -26,6 +26,10 @@ pub view Cutaway(parts: Parts, place: Int = 0, tone: Tone? = none, gaze: F64 = 1
   </g>
 }
 
+pub view Portrait(parts: Parts) {
+  <svg viewBox="-92 -120 184 218" aria-hidden="true"><Cutaway parts={parts}/></svg>
+}
+
 view Weight(parts: Parts, place: Int) {
   height = 8.0 + F64(parts.weight) / 10.0
   top = chamber_top + (chamber_bottom - chamber_top - height) * (1.0 - F64(place) / F64(travel))

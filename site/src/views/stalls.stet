@@ -3,7 +3,7 @@ import icons { Icon }
 import ../state/barn { Stall }
 import ../state/herd
 import ../state/play
-import ./cutaway { Cutaway }
+import ./cutaway { Portrait }
 
 pub view Barn() {
   <section class="panel barn" aria-label="The barn" tabindex="-1">
@@ -30,7 +30,7 @@ view Saved(stall: Stall) {
       aria-label="Put {can.title()} on the shelf"
       on.click={play.introduce(can)}
     >
-      <svg viewBox="-92 -120 184 218" aria-hidden="true"><Cutaway parts={can.parts}/></svg>
+      <Portrait parts={can.parts}/>
       <b>{can.title()}</b>
       <small>{can.parts.summary()}</small>
     </button>
