@@ -91,3 +91,16 @@ test "a can that's too weak for its reed says why, and sinks in silence" {
   expect tab.attribute(css("#gauge.too-weak"), "height") == "20"
   expect tab.count(css(".sounding")) == 0 and tab.count(css(".bubble")) == 0
 }
+
+test "a surprise introduces itself, and Undo gets back the can from before" {
+  tab = open_tab("/")
+  for _ in 0..2 {
+    tab.click("Surprise me")
+    wait(500ms)
+    expect tab.count(css("#spot-1 .sounding")) == 1 and tab.value("Name") != "Buttercup"
+  }
+
+  for _ in 0..2 { tab.click("Undo") }
+  expect tab.value("Name") == "Buttercup"
+  expect tab.texts(css(".reading")) == ["120 g", "10%", "32 mm"]
+}

@@ -2,6 +2,7 @@
 import icons { Icon }
 import ../rules/design { longest_name }
 import ../rules/parts { Opening, Parts }
+import ../rules/stray
 import ../state/barn
 import ../state/herd
 import ../state/links
@@ -51,6 +52,9 @@ view Keeping() {
   live is_saved = barn.holds(herd.chosen)
 
   <div class="buttons">
+    <button on.click={play.introduce(stray.from_seed(Random.below(1_000_000_000)))}>
+      <Icon name={icons.dices}/>"Surprise me"
+    </button>
     <button class.primary={not @is_saved} on.click={barn.save(herd.chosen)}>
       if @is_saved {
         <Icon name={icons.check}/>"Saved"
