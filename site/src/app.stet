@@ -1,5 +1,6 @@
 import icons { Icon }
 import widgets/toasts
+import ./state/keys
 import ./state/speaker
 import ./views/bench { Bench }
 import ./views/delivery { Delivery }
@@ -10,11 +11,12 @@ import ./views/stalls { Barn }
 with speaker.AudioDevice = speaker.WebAudio {}
 
 view Page() {
-  <main class="light">
+  <main class="light" on.keydown={keys.press(event)}>
     <Masthead/>
     <div class="playroom">
       <Stage/>
       <ShelfControls/>
+      <KeyHints/>
     </div>
     <div class="workshop">
       <Bench/>
@@ -42,4 +44,14 @@ view Masthead() {
       <Icon name={if speaker.is_on { icons.volume_2 } else { icons.volume_x }}/>
     </button>
   </header>
+}
+
+view KeyHints() {
+  <p class="key-hints">
+    <span><kbd>"1"</kbd>" to "<kbd>"6"</kbd>" flip"</span>
+    <span><kbd>"S"</kbd>" shake"</span>
+    <span><kbd>"R"</kbd>" roll"</span>
+    <span><kbd>"T"</kbd>" turn over"</span>
+    <span>"Drag the woodwork to tilt"</span>
+  </p>
 }

@@ -74,3 +74,14 @@ test "a browser that has no sound says so" {
   tab.click("Flip Zorp")
   expect tab.has_text(css(".toast"), "won't play the cans' sound")
 }
+
+test "the keys play the herd, except while a name is being typed" {
+  tab = open_tab("/")
+  tab.press("5")
+  wait(1s)
+  expect tab.count(css("#spot-5 .sounding")) == 1 and tab.value("Name") == "Ambassador"
+  tab.press("t")
+  expect tab.value("Tilt") == "180"
+  tab.press_in("Name", "t")
+  expect tab.value("Tilt") == "180"
+}

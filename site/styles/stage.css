@@ -43,3 +43,17 @@
   input { flex: 1; min-width: 0; accent-color: var(--brass) }
   span { width: 2.6rem }
 }
+
+.key-hints {
+  display: flex;
+  flex-wrap: wrap;
+  justify-content: center;
+  gap: 0.2rem 1.2rem;
+  margin: 0.8rem 0 0;
+  color: #c5dcd2;
+  font-size: 0.8rem;
+
+  kbd { border: 1px solid #fff4; background: #0003; box-shadow: none; color: inherit }
+
+  @media (hover: none), (max-width: 56rem) { display: none }
+}
