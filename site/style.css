@@ -11,12 +11,10 @@
   --ink: #33231c;
   --paper: #fdf6e4;
   --brass: #f3c04e;
-  --wall: #1d4441;
+  --boards: repeating-linear-gradient(90deg, #0000 0 86px, #0002 86px 89px) #1d4441;
 }
 
-body {
-  background: repeating-linear-gradient(90deg, #0000 0 86px, #0002 86px 89px) var(--wall);
-}
+body { background: var(--boards) }
 
 main {
   display: grid;
@@ -45,6 +43,47 @@ main > header {
 
 .playroom { grid-area: playroom; display: flex; flex-direction: column }
 
+/* Buttons look like painted wooden blocks. */
+:is(header, .shelf-controls, .naming, .buttons, .delivery) > button {
+  border: 2px solid var(--ink);
+  background: #fbe9bd;
+  box-shadow: inset 0 -3px #33231c30;
+  color: var(--ink);
+  font-weight: 700;
+
+  &.icon { flex: none }
+  &.primary { background: #b8402c; color: #fff }
+  &[aria-pressed="true"] { background: var(--brass) }
+  &:hover { filter: brightness(1.06) }
+  &:active { box-shadow: inset 0 2px #33231c30 }
+  &:disabled { opacity: 0.3 }
+}
+
+.toasts { --toasts-inset: 1rem auto auto 1rem }
+
 @media (max-width: 56rem) {
-  main { display: flex; flex-direction: column; height: auto; padding: 1rem 0.6rem }
+  main { display: flex; flex-direction: column; height: auto; padding: 0.8rem 0.6rem }
+  .playroom { display: contents }
+  .stage { flex: none; max-height: 90dvh; overflow: hidden }
+  .shelf-controls { gap: 0.5rem 0.35rem; margin-block: 0.3rem 0.6rem }
+  .shelf-controls > button { flex: 1 1 auto; padding-inline: 0.4rem }
+  .shelf-controls > button svg { display: none }
+  .tilt { flex-grow: 1 }
+  .workshop { overflow: visible }
+}
+
+/* On a phone, the cans stay in sight while their parts are being changed. */
+@media (max-width: 56rem) and (orientation: portrait) {
+  html { scroll-padding-top: 45dvh }
+
+  .stage {
+    position: sticky;
+    top: 0;
+    z-index: 1;
+    width: calc(100% + 1.2rem);
+    max-width: none;
+    max-height: 42dvh;
+    margin-inline: -0.6rem;
+    background: var(--boards);
+  }
 }

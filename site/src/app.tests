@@ -85,3 +85,12 @@ test "the keys play the herd, except while a name is being typed" {
   tab.press_in("Name", "t")
   expect tab.value("Tilt") == "180"
 }
+
+test "the page fits a small phone" {
+  tab = open_tab("/")
+  tab.resize(340, 700)
+  tab.type("Name", "WWWWWWWWWWWWWWWW")
+  tab.click("Save")
+  expect not tab.overflows_horizontally(css("html"))
+  expect not tab.overflows_horizontally(css(".barn"))
+}

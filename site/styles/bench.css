@@ -2,7 +2,7 @@
 .workshop {
   grid-area: bench;
   display: grid;
-  align-content: safe center;
+  align-content: start;
   gap: 0.75rem;
   overflow-y: auto;
   scrollbar-width: thin;
@@ -22,7 +22,7 @@
   small { color: #6f5b4c }
 }
 
-.buttons { display: flex; gap: 0.4rem }
+.buttons { display: flex; flex-wrap: wrap; gap: 0.4rem }
 .buttons > button { flex: 1 1 auto; padding-inline: 0.5rem }
 
 .naming {
@@ -104,8 +104,16 @@
   .need-label { fill: #7d2314; text-anchor: end }
 
   /* Its height is fixed, so that the sliders below don't move while they're being dragged. */
-  figcaption { display: flex; align-items: center; justify-content: space-between; gap: 0.75rem; height: 2.3rem; margin: 0 }
-  strong { flex: none; max-width: 58%; overflow: hidden; color: var(--ink); font: 700 1rem var(--font-heading); text-overflow: ellipsis; white-space: nowrap }
+  figcaption {
+    display: flex;
+    align-items: center;
+    justify-content: space-between;
+    gap: 0.75rem;
+    height: 2.5rem;
+    margin: 0.2rem 0 0;
+  }
+
+  strong { flex: none; max-width: 56%; color: var(--ink); font: 700 0.9rem/1.05 var(--font-heading) }
   small { font-size: 0.75rem; line-height: 1.15; text-align: end }
 }
 
@@ -131,12 +139,15 @@
   &:hover { background: #f7e9c6 }
 }
 
+dialog:has(.delivery) { border: 3px solid var(--ink); background: var(--paper) }
+
 .delivery {
   display: grid;
   justify-items: center;
   gap: 0.6rem;
   text-align: center;
 
+  h2 { font: 700 1.4rem var(--font-heading) }
   > svg { width: 10rem }
   p { margin: 0 }
   .buttons { justify-self: stretch }

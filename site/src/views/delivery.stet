@@ -8,8 +8,9 @@ import ./cutaway { Portrait }
 
 pub view Delivery() {
   if not links.has_delivery { return }
-  <Dialog title="Special delivery" on.close={links.dismiss_delivery()}>
+  <Dialog aria-label="Special delivery" on.close={links.dismiss_delivery()}>
     <div class="delivery">
+      <h2>"Special delivery"</h2>
       if links.delivery is some(can) {
         <Offer can={can}/>
       } else {

@@ -132,7 +132,14 @@ view Cubby(spot: Spot) {
       on.keydown.space.prevent={herd.choose(spot)}
     >
       <rect x="-92" y="130" width="184" height="24" rx="6"/>
-      <text y="148">{@design.title()}</text>
+      <text y="148" textLength={fitted_width(@design.title())} lengthAdjust="spacingAndGlyphs">
+        {@design.title()}
+      </text>
     </g>
   </g>
+}
+
+// A long name is fitted to its plate.
+fn fitted_width(title: Str) -> Int? {
+  if title.char_count() > 10 { 11 * title.char_count() - 4 } else { none }
 }
