@@ -49,13 +49,13 @@ await withTab(process.env.SITE, async (command, address) => {
   await command("Page.navigate", { url: address })
 
   // The very first flip is heard, and ends in exact silence.
-  await click("Flip Ambassador")
+  await click("Flip Zorp")
   await until("loudest() > 0.05")
   await until(`!${isSounding} && loudest() === 0`)
 
   // With the sound off, a can works without being heard.
   await click("Sound")
-  await click("Flip Ambassador")
+  await click("Flip Zorp")
   await until(isSounding)
   await until(`!${isSounding}`, async () => assert.equal(await read("loudest()"), 0))
 

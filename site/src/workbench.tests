@@ -10,7 +10,7 @@ test "a name plate puts its can on the bench without flipping it" {
   tab.click("Work on Dolly")
   wait(500ms)
   expect tab.value("Name") == "Dolly" and tab.is_checked("slot, eh")
-  expect tab.texts(css(".reading")) == ["130 g", "45%", "13 mm"]
+  expect tab.texts(css(".reading")) == ["130 g", "45%", "14 mm"]
   expect tab.count(css(".sounding")) == 0
 }
 

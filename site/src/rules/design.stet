@@ -17,13 +17,13 @@ pub fn Design.title(self) -> Text {
   if @name.is_blank() { "Nameless" } else { @name.trim() }
 }
 
-// These are tuned to sing close to a major chord when the shelf is turned over.
+// These are tuned to end close to a chord of C major when the shelf is turned over.
 pub const first_herd: List<Design> = [
   built("Buttercup", 120, 10, 32, :round),
-  built("Dolly", 130, 45, 13, :slot),
+  built("Dolly", 130, 45, 14, :slot),
   built("Zorp", 50, 20, 6, :slit),
-  built("Bramble", 150, 40, 17, :wide),
-  built("Ambassador", 30, 10, 8, :round),
+  built("Bramble", 175, 40, 18, :wide),
+  built("Ambassador", 70, 70, 7, :round),
   built("Clover", 100, 15, 22, :oval),
 ]
 

@@ -41,10 +41,10 @@ test "a slight slope is only enough for the lighter reeds" {
   toy.tilt_to(85.0)
   expect calls(edit toy, 3) == [0, 0, 0, 0, 0, 0]
 
-  // By hand, 115° pulls with 0.42 g. Buttercup gets 27 mL/s of the 37 she needs, and Dolly 23
-  // of 18.
+  // By hand, 115° pulls with 0.42 g. In mL/s, the cans then get 27, 23, 14, 29, 14 and 22, and they
+  // need 37, 19, 11, 23, 12 and 27.
   toy.tilt_to(115.0)
-  expect calls(edit toy, 12) == [0, 1, 1, 1, 0, 0]
+  expect calls(edit toy, 12) == [0, 1, 1, 1, 1, 0]
 }
 
 test "a stampede flips each can once, in turn" {

@@ -1,5 +1,6 @@
 // Flips a copy of a can out of earshot, to show what its parts will do.
 import ./can { Can }
+import ./design
 import ./parts { Parts }
 import ./works { travel }
 
@@ -41,4 +42,11 @@ expect nearest_note(250.0) == "B3"
 test "a trial is silent just when its airflow never reaches the reed's need" (parts: Parts) {
   found = try_flip(parts)
   expect found.spelling.is_empty() == found.flows.all(flow => flow < parts.starting_flow())
+}
+
+test "the first herd is in tune" {
+  notes = design.first_herd.map(it => nearest_note(try_flip(it.parts).top_hertz))
+
+  // A visitor's top note is a fifth above its last, so those two end on G and E.
+  expect notes == ["C3", "E4", "D6", "C4", "B5", "G3"]
 }
