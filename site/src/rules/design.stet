@@ -17,7 +17,7 @@ pub fn Design.title(self) -> Text {
   if @name.is_blank() { "Nameless" } else { @name.trim() }
 }
 
-// These are tuned to end close to a chord of C major when the shelf is turned over.
+// These are tuned around a chord of C major, for when the shelf is turned over.
 pub const first_herd: List<Design> = [
   built("Buttercup", 120, 10, 32, :round),
   built("Dolly", 130, 45, 14, :slot),

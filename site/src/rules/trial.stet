@@ -47,6 +47,6 @@ test "a trial is silent just when its airflow never reaches the reed's need" (pa
 test "the first herd is in tune" {
   notes = design.first_herd.map(it => nearest_note(try_flip(it.parts).top_hertz))
 
-  // A visitor's top note is a fifth above its last, so those two end on G and E.
+  // A visitor's top note is a fifth above its reed's own, so those two are tuned to G and E.
   expect notes == ["C3", "E4", "D6", "C4", "B5", "G3"]
 }

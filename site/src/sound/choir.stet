@@ -39,7 +39,10 @@ fn Singer.sample(edit self) -> F64 {
 // The cans stand three to a row, and each is heard from its own side.
 const right_shares = [0.35, 0.5, 0.65]
 
-pub type Choir { singers: List<Singer> }
+// A chorus that would be louder than this is turned down, and the volume then creeps back.
+const loudest = 0.8
+
+pub type Choir { singers: List<Singer>, recent_peak: F64 = loudest }
 
 pub fn Choir.new(size: Size) -> Choir { Choir { singers: List.filled(size, Singer {}) } }
 
@@ -58,10 +61,8 @@ pub fn Choir.fill(edit self, edit block: [F32]) {
       right += sample * share
     }
 
-    block[2 * frame] = F32(soften(left))
-    block[2 * frame + 1] = F32(soften(right))
+    @recent_peak = max(max(left.abs(), right.abs()), max(@recent_peak * 0.99998, loudest))
+    block[2 * frame] = F32(left * loudest / @recent_peak)
+    block[2 * frame + 1] = F32(right * loudest / @recent_peak)
   }
 }
-
-// Rounds off the peaks, so that the whole herd together can't clip.
-fn soften(sample: F64) -> F64 { sample / (2.0 + sample * sample).sqrt() }
