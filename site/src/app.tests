@@ -87,10 +87,18 @@ test "the keys play the herd, except while a name is being typed" {
 }
 
 test "the page fits a small phone" {
+  set_time_limit(2m)
   tab = open_tab("/")
   tab.resize(340, 700)
   tab.type("Name", "WWWWWWWWWWWWWWWW")
   tab.click("Save")
   expect not tab.overflows_horizontally(css("html"))
   expect not tab.overflows_horizontally(css(".barn"))
+}
+
+test "random handling never breaks the page" {
+  set_time_limit(3m)
+  tab = open_tab("/")
+  tab.set_frame_rate(4)
+  tab.run_random_steps(60)
 }

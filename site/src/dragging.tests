@@ -26,6 +26,7 @@ fn open_stage() -> BrowserTab {
 }
 
 test "dragging tips a can without flipping it, and the next tap flips it" {
+  set_time_limit(2m)
   tab = open_stage()
   point(tab, 0.0, -140.0)
   tab.pointer_down()
@@ -41,6 +42,7 @@ test "dragging tips a can without flipping it, and the next tap flips it" {
 }
 
 test "a tap that wobbles a little still flips" {
+  set_time_limit(2m)
   tab = open_stage()
   point(tab, 0.0, -140.0)
   tab.pointer_down()
@@ -51,6 +53,7 @@ test "a tap that wobbles a little still flips" {
 }
 
 test "two fingers tip two cans, and a canceled touch lets go of both" {
+  set_time_limit(2m)
   tab = open_stage()
   (stage, pixel) = (css(".stage"), units_per_pixel(tab))
   tab.finger_down(stage, -250.0, -140.0)
@@ -68,6 +71,7 @@ test "two fingers tip two cans, and a canceled touch lets go of both" {
 }
 
 test "dragging the woodwork turns the shelf with the pointer" {
+  set_time_limit(2m)
   tab = open_stage()
   point(tab, -120.0, 0.0)
   tab.pointer_down()

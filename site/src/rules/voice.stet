@@ -24,6 +24,15 @@ pub fn tone_of(parts: Parts, works: Works) -> Tone? {
   claim (result is not none) == (works.flow(parts) >= parts.starting_flow())
   claim if works.speed == 0 { result is none }
 
+  // No handling can bend a vowel far from its opening's, or make a pitch that's painful or
+  // inaudible.
+  claim if result is some(tone) {
+    is_close(tone.low_formant, parts.opening.low_formant)
+      and is_close(tone.high_formant, parts.opening.high_formant)
+  }
+
+  claim if result is some(tone) { 50.0 <= tone.hertz <= 2000.0 }
+
   if not works.is_sounding(parts) { return none }
   strength = 1.0 - F64(parts.starting_flow()) / F64(works.flow(parts))
   note = works.place * greeting.size / (travel + 1)
@@ -41,6 +50,8 @@ pub fn tone_of(parts: Parts, works: Works) -> Tone? {
     high_formant: parts.opening.high_formant * chamber,
   }
 }
+
+spec fn is_close(heard: F64, own: F64) -> Bool { 0.89 * own <= heard <= 1.11 * own }
 
 // The reed's note when it gets twice the air that it needs. It goes flat with less.
 fn natural_hertz(parts: Parts) -> Int { 4320 / parts.reed }

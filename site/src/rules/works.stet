@@ -73,3 +73,10 @@ fn sinking_speed(parts: Parts, pull: Int, room: Int) -> Int {
   cushion_percent = min(45 + room / 6000, 100)
   free * cushion_percent / 100
 }
+
+// More weight or more leak never slows the fall.
+pub proof fn sinks_no_slower(less: Parts, more: Parts, pull: Int, room: Int) {
+  require 0 <= pull <= max_pull, 0 <= room <= travel
+  require less.weight <= more.weight, less.leak <= more.leak
+  claim sinking_speed(less, pull, room) <= sinking_speed(more, pull, room)
+}
