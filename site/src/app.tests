@@ -102,3 +102,27 @@ test "random handling never breaks the page" {
   tab.set_frame_rate(4)
   tab.run_random_steps(60)
 }
+
+test "S shakes the chosen can, and R rolls it" {
+  tab = open_tab("/")
+  tab.set_frame_rate(20)
+  tab.press("s")
+  wait(1s)
+  expect tab.has_text(css(".bubble"), "Mo-mo-mo")
+  expect tab.attribute(css("#spot-1 .turning"), "transform") == "rotate(0.0)"
+  tab.press("r")
+  wait(5s)
+  expect tab.attribute(css("#spot-1 .turning"), "transform") == "rotate(1080.0)"
+}
+
+test "a bubble stays above its can on a tilted shelf" {
+  tab = open_tab("/")
+  tab.set_frame_rate(20)
+  tab.type("Tilt", "90")
+  wait(3s)
+  tab.press("1")
+  wait(1s)
+
+  // A quarter turn carries the can from (-252, -146) to (146, -252).
+  expect tab.attribute(css(".bubble"), "transform") == "translate(146 -386)"
+}

@@ -81,3 +81,17 @@ test "dragging the woodwork turns the shelf with the pointer" {
   point(tab, 0.0, -120.0)
   expect tab.value("Tilt") == "45"
 }
+
+test "leaving the tab in the middle of a drag lets go" {
+  set_time_limit(2m)
+  tab = open_stage()
+  point(tab, 0.0, -140.0)
+  tab.pointer_down()
+  point(tab, 50.0, -140.0)
+  wait(1s)
+  tab.hide()
+  tab.show()
+  point(tab, 90.0, -140.0)
+  wait(1s)
+  expect dollys_angle(tab) == "rotate(65.0)"
+}

@@ -104,3 +104,21 @@ test "a surprise introduces itself, and Undo gets back the can from before" {
   expect tab.value("Name") == "Buttercup"
   expect tab.texts(css(".reading")) == ["120 g", "10%", "32 mm"]
 }
+
+test "the chart is gold only above the reed's need, and its gauge is the chosen can's" {
+  tab = open_tab("/")
+  tab.click("Flip Clover")
+  wait(1s)
+
+  // By hand, Clover needs 27 mL/s and gets 56.6.
+  expect (tab.attribute(css("path.enough"), "d") else "").starts_with("M0 -21.6L")
+  expect tab.attribute(css("#gauge"), "height") == "45"
+}
+
+test "one burst of typing is undone in one step" {
+  tab = open_tab("/")
+  for name in ["M", "Ma", "Mabel"] { tab.type("Name", name) }
+  expect tab.texts(css("#spot-1 .name-plate")) == ["Mabel"]
+  tab.click("Undo")
+  expect tab.value("Name") == "Buttercup"
+}
