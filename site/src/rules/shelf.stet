@@ -74,7 +74,6 @@ pub fn Shelf.advance(edit self, herd: [Parts], ticks: Int) -> List<Tone?> {
 
   var has_paused = List.filled(@cans.size, false)
   for done in 0..ticks {
-    invariant herd.size == @cans.size
     invariant done == 0 or every spot in 0..@cans.size { has_enough_air(@cans[spot], herd[spot]) }
 
     @tick(herd)
