@@ -9,6 +9,8 @@ pub type Can {
   pub mount: Mount = Mount(),
   pub readonly works: Works = Works(),
   pub readonly tone: Tone? = none,
+  // How many ticks the reed has been sounding for, without a pause.
+  pub readonly call_ticks: Int = 0,
   pub readonly speech: Speech = Speech(),
 }
   // Whatever is done to a can, it's silent while its weight is still.
@@ -30,5 +32,6 @@ pub fn Can.tick(edit self, parts: Parts, tilt: F64) {
   pull = @mount.tick(tilt)
   @works.tick(parts, pull)
   @tone = tone_of(parts, @works)
+  @call_ticks = if @tone is none { 0 } else { @call_ticks + 1 }
   @speech.hear(@tone, parts.opening)
 }

@@ -8,6 +8,9 @@ import ./voice { Tone }
 pub const can_count = 6
 pub type Spot = Int where 0 <= it < can_count
 
+// A frame that takes longer than this slows the shelf down.
+pub const longest_frame_ticks = 25
+
 const rock_degrees = 65.0
 const ticks_per_rock = 1000
 const stampede_gap_ticks = 110
@@ -19,6 +22,8 @@ pub type Shelf {
   pub cans: List<Can> = List.filled(can_count, Can()),
   pub readonly tilt: Spring = Spring {},
   routine: Routine = :idle,
+  // Which cans had a tone in the last frame.
+  was_heard: List<Bool> = List.filled(can_count, false),
 }
 
 pub fn Shelf.new() -> Shelf { Shelf {} }
@@ -61,8 +66,8 @@ pub fn Shelf.stampede(edit self) {
   @routine = :stampeding(0)
 }
 
-// Moves on by one frame, and returns what each can should sound like until the next. A can that
-// paused at any time in the frame is silent for it, so that no gap in a stutter is lost.
+// Moves on by one frame, and returns what each can should sound like until the next. A can that was
+// being heard and has paused is silent for this one frame, so that no gap in a stutter is lost.
 pub fn Shelf.advance(edit self, herd: [Parts], ticks: Int) -> List<Tone?> {
   require ticks > 0, herd.size == @cans.size
   claim result.size == @cans.size
@@ -72,17 +77,19 @@ pub fn Shelf.advance(edit self, herd: [Parts], ticks: Int) -> List<Tone?> {
 
   claim every spot in 0..result.size { result[spot] is none or @cans[spot].works.speed != 0 }
 
-  var has_paused = List.filled(@cans.size, false)
   for done in 0..ticks {
     invariant done == 0 or every spot in 0..@cans.size { has_enough_air(@cans[spot], herd[spot]) }
 
     @tick(herd)
-    for spot, it in @cans {
-      if it.tone is none { has_paused[spot] = true }
-    }
   }
 
-  List.filled_by(@cans.size, spot => if has_paused[spot] { none } else { @cans[spot].tone })
+  tones = List.filled_by(@cans.size, spot => {
+    has_paused = @cans[spot].call_ticks < ticks
+    if @was_heard[spot] and has_paused { none } else { @cans[spot].tone }
+  })
+
+  @was_heard = tones.map(tone => tone is not none)
+  tones
 }
 
 spec fn has_enough_air(one: Can, parts: Parts) -> Bool {

@@ -21,11 +21,24 @@ test "only the can that's flipped is heard" {
   expect calls(edit toy, 6) == [0, 0, 0, 0, 1, 0] and toy.is_at_rest()
 }
 
-test "a stutter is heard on fast screens and slow ones" {
-  spot = each(0..can_count)
+test "a stutter is heard at every length of frame that the page allows" {
+  ticks = each(1..=longest_frame_ticks)
   var toy = Shelf()
-  toy.cans[spot].mount.shake()
-  expect calls(edit toy, 4, ticks_a_frame: each(1, 4, 8))[spot] >= 10
+  for spot in 0..can_count { toy.cans[spot].mount.shake() }
+  counts = calls(edit toy, 4, ticks_a_frame: ticks)
+
+  // A call and its gap take a frame each, so a slow screen has no room for all 14.
+  expect if ticks <= 10 {
+    counts.all(count => count == 14)
+  } else {
+    counts.all(count => count >= 7)
+  }
+}
+
+test "a flip is one unbroken call at every length of frame" {
+  var toy = Shelf()
+  toy.turn_over()
+  expect calls(edit toy, 7, ticks_a_frame: each(1..=longest_frame_ticks)) == [1, 1, 1, 1, 1, 1]
 }
 
 test "turning the shelf over makes every can call, and so does turning it back" {

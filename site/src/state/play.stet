@@ -1,6 +1,6 @@
 // The moving shelf, and the clock that drives it.
 import ../rules/design { Design }
-import ../rules/shelf { Shelf, Spot }
+import ../rules/shelf { Shelf, Spot, longest_frame_ticks }
 import ../rules/spring { tick_seconds }
 import ./herd
 import ./speaker
@@ -13,7 +13,7 @@ task keep_time {
     now = await Window.next_frame()
 
     // A hidden tab gets no frames, and carries on from where it was.
-    unspent += min(now - last_frame, 100.0) / 1000.0
+    unspent += min((now - last_frame) / 1000.0, F64(longest_frame_ticks) * tick_seconds)
     last_frame = now
     ticks = (unspent / tick_seconds).floor()
     unspent -= ticks * tick_seconds
