@@ -15,6 +15,7 @@ pub type Can {
 }
   // Whatever is done to a can, it's silent while its weight is still.
   claim if @works.speed == 0 { @tone is none }
+  claim @call_ticks >= 0 and (@call_ticks == 0) == (@tone is none)
 
 pub fn Can.new() -> Can { Can {} }
 
@@ -28,6 +29,7 @@ pub fn Can.tick(edit self, parts: Parts, tilt: F64) {
   claim (@tone is not none) == (@works.flow(parts) >= parts.starting_flow())
   claim if @works.place == old @works.place { @tone is none }
   claim identical(@tone, tone_of(parts, @works))
+  claim @call_ticks == if @tone is none { 0 } else { old @call_ticks + 1 }
 
   pull = @mount.tick(tilt)
   @works.tick(parts, pull)

@@ -24,7 +24,7 @@ test "only the can that's flipped is heard" {
 test "a stutter is heard at every length of frame that the page allows" {
   ticks = each(1..=longest_frame_ticks)
   var toy = Shelf()
-  for spot in 0..can_count { toy.cans[spot].mount.shake() }
+  for spot in 0..can_count { toy.shake(spot) }
   counts = calls(edit toy, 4, ticks_a_frame: ticks)
 
   // A call and its gap take a frame each, so a slow screen has no room for all 14.
@@ -75,4 +75,37 @@ test "rocking keeps every can calling until the shelf is tidied" {
   toy.tidy()
   _ = calls(edit toy, 7)
   expect toy.is_at_rest() and toy.cans.all(it => it.mount.turn.value == 0.0)
+}
+
+type FrameTicks = Int where 1 <= it <= longest_frame_ticks
+type Nudge = nothing | flip(Spot) | shake(Spot) | roll(Spot) | turn_over | rock | stampede
+
+fn nudge(edit toy: Shelf, how: Nudge) {
+  match how {
+    :nothing => {}
+    :flip(spot) => toy.flip(spot)
+    :shake(spot) => toy.shake(spot)
+    :roll(spot) => toy.roll(spot)
+    :turn_over => toy.turn_over()
+    :rock => toy.rock()
+    :stampede => toy.stampede()
+  }
+}
+
+test "uneven frames have the motion and gaps of single ticks" (steps: List<(Nudge, FrameTicks)>) {
+  var toy = Shelf(), twin = Shelf(), was_silent = List.filled(can_count, true)
+  for (how, ticks) in steps {
+    nudge(edit toy, how)
+    nudge(edit twin, how)
+    for _ in 0..4 {
+      by_tick = List.filled_by(ticks, _ => twin.advance(herd, 1))
+      for spot, tone in toy.advance(herd, ticks) {
+        is_unbroken = by_tick.all(tones => tones[spot] is not none)
+        expect tone == if is_unbroken or was_silent[spot] { by_tick[ticks - 1][spot] } else { none }
+        was_silent[spot] = tone is none
+      }
+
+      expect toy.cans == twin.cans
+    }
+  }
 }

@@ -38,20 +38,16 @@ pub fn introduce(can: Design) {
   flip(herd.chosen_spot)
 }
 
-pub fn shake(spot: Spot) { @toy.cans[spot].mount.shake() }
-pub fn roll(spot: Spot) { @toy.cans[spot].mount.roll() }
+pub fn shake(spot: Spot) { @toy.shake(spot) }
+pub fn roll(spot: Spot) { @toy.roll(spot) }
 
 pub fn grab(spot: Spot) {
   herd.choose(spot)
-  @toy.cans[spot].mount.grab()
+  @toy.grab(spot)
 }
 
-pub fn drag(spot: Spot, turned: F64, lifted: F64) {
-  tilt = @toy.tilt.value
-  @toy.cans[spot].mount.drag(tilt, turned, lifted)
-}
-
-pub fn release(spot: Spot) { @toy.cans[spot].mount.release() }
+pub fn drag(spot: Spot, turned: F64, lifted: F64) { @toy.drag(spot, turned, lifted) }
+pub fn release(spot: Spot) { @toy.release(spot) }
 
 pub fn tilt_to(degrees: F64) { @toy.tilt_to(degrees) }
 pub fn turn_over() { @toy.turn_over() }
