@@ -1,12 +1,18 @@
 import icons { Icon }
 import widgets/toasts
+import ./rules/shelf { Shelf }
 import ./state/keys
+import ./state/play
 import ./state/speaker
 import ./views/bench { Bench }
 import ./views/delivery { Delivery }
 import ./views/shelf_controls { ShelfControls }
 import ./views/stage { Stage }
 import ./views/stalls { Barn }
+
+// No handler can go around the claims of `play.advance`, to move a weight or to sound a tone.
+claim never uses Shelf.advance except [play.advance]
+claim never uses speaker.send except [play.advance]
 
 with speaker.AudioDevice = speaker.WebAudio {}
 

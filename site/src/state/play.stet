@@ -1,7 +1,8 @@
 // The moving shelf, and the clock that drives it.
 import ../rules/design { Design }
-import ../rules/shelf { Shelf, Spot, longest_frame_ticks }
+import ../rules/shelf { Shelf, Spot, can_count, longest_frame_ticks }
 import ../rules/spring { tick_seconds }
+import ../rules/voice { tone_of }
 import ./herd
 import ./speaker
 
@@ -22,6 +23,22 @@ task keep_time {
 }
 
 fn advance(ticks: Int) {
+  // A shelf that's in motion moves on by the time that has passed.
+  claim Shelf.advance.calls.size == if ticks > 0 and not old @toy.is_at_rest() { 1 } else { 0 }
+  claim before Shelf.advance(_, _, count) { count == ticks }
+
+  // Every frame's tones go to the speaker, even when they're all silent, and no others do.
+  claim after Shelf.advance returned tones { speaker.send(tones) called }
+  claim before speaker.send(sent) { last Shelf.advance returned tones and identical(sent, tones) }
+
+  // Each is the tone for the parts and the motion that its can shows.
+  claim before speaker.send(sent) {
+    every spot in 0..can_count {
+      shown = tone_of((old herd.designs)[spot].parts, @toy.cans[spot].works)
+      sent[spot] is none or identical(sent[spot], shown)
+    }
+  }
+
   if ticks <= 0 or @toy.is_at_rest() { return }
   tones = @toy.advance(herd.designs.map(it => it.parts), ticks)
   speaker.send(tones)

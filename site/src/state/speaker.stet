@@ -55,6 +55,12 @@ fn give_up() {
 pub fn toggle() { @is_on = not @is_on }
 
 pub fn send(take tones: List<Tone?>) {
+  // The tones wait for the choir as they are, or as silence while the sound is off.
+  claim if @is_on { identical(@unsent, some(old tones)) }
+  claim if not @is_on {
+    identical(@unsent, some(List.filled((old tones).size, none)))
+  }
+
   if not @is_on { tones.fill(none) }
   @unsent = tones
 }
