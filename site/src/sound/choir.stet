@@ -1,4 +1,5 @@
 // Mixes the cans into stereo, and makes sure that each one stops when it should.
+import ../rules/shelf { can_count }
 import ../rules/voice { Tone }
 import ./throat { Throat }
 
@@ -13,7 +14,7 @@ type Singer { tone: Tone? = none, samples_left: Int = 0, throat: Throat = Throat
 
 fn Singer.hear(edit self, tone: Tone?) {
   claim if tone is none { @samples_left <= min(old @samples_left, 960) }
-  claim if tone is not none { @samples_left > 0 and identical(@tone, tone) }
+  claim if tone is not none { @samples_left == 12_000 and identical(@tone, tone) }
 
   if tone is none {
     @samples_left = min(@samples_left, fade_samples)
@@ -29,6 +30,7 @@ fn Singer.hear(edit self, tone: Tone?) {
 fn Singer.sample(edit self) -> F64 {
   claim @samples_left == max(old @samples_left - 1, 0)
   claim if old @samples_left == 0 { result == 0.0 }
+  claim result.abs() <= 101.0
 
   if @samples_left == 0 { return 0.0 }
   @samples_left -= 1
@@ -43,26 +45,91 @@ const right_shares = [0.35, 0.5, 0.65]
 const loudest = 0.8
 
 pub type Choir { singers: List<Singer>, recent_peak: F64 = loudest }
+  claim @singers.size <= can_count and loudest <= @recent_peak <= 10_000.0
 
-pub fn Choir.new(size: Size) -> Choir { Choir { singers: List.filled(size, Singer {}) } }
+pub fn Choir.new(size: Size) -> Choir {
+  require size <= can_count
+  claim result.singers.size == size and result.is_silent_after(0)
+
+  Choir { singers: List.filled(size, Singer {}) }
+}
+
+// Whether every voice will have ended in this many samples, if the choir hears nothing more.
+spec fn Choir.is_silent_after(self, samples: Int) -> Bool {
+  every singer in @singers { singer.samples_left <= samples }
+}
 
 pub fn Choir.hear(edit self, tones: [Tone?]) {
+  require tones.size == @singers.size
+  claim @singers.size == tones.size
+
+  // Each voice takes up its own can's tone, or has 20 ms left at most.
+  claim every at, singer in @singers {
+    if tones[at] is none {
+      singer.samples_left <= min(old @singers[at].samples_left, 960)
+    } else {
+      singer.samples_left == 12_000 and identical(singer.tone, tones[at])
+    }
+  }
+
   for at, tone in tones { @singers[at].hear(tone) }
 }
 
 // The block has a left sample and then a right one, in turn.
 pub fn Choir.fill(edit self, edit block: [F32]) {
+  spec frames = block.size / 2
+  claim @singers.size == old @singers.size
+  claim every at, singer in @singers {
+    singer.samples_left == max(old @singers[at].samples_left - frames, 0)
+  }
+
+  // Once the last voice has ended, both channels are exactly zero.
+  claim every at in 0..2 * frames {
+    if (old self).is_silent_after(at / 2) { block[at] == 0.0 }
+  }
+
+  // Neither channel clips.
+  claim every at in 0..2 * frames { block[at].abs() <= 0.81 }
+
   for frame in 0..block.size / 2 {
-    var left = 0.0, right = 0.0
-    for at in 0..@singers.size {
-      sample = @singers[at].sample()
-      share = right_shares[at % right_shares.size]
-      left += sample * (1.0 - share)
-      right += sample * share
+    invariant @singers.size == old @singers.size
+    invariant every at, singer in @singers {
+      singer.samples_left == max(old @singers[at].samples_left - frame, 0)
     }
 
-    @recent_peak = max(max(left.abs(), right.abs()), max(@recent_peak * 0.99998, loudest))
-    block[2 * frame] = F32(left * loudest / @recent_peak)
-    block[2 * frame + 1] = F32(right * loudest / @recent_peak)
+    invariant every at in 0..2 * frame {
+      if (old self).is_silent_after(at / 2) { block[at] == 0.0 }
+    }
+
+    invariant every at in 0..2 * frame { block[at].abs() <= 0.81 }
+
+    (left, right) = @mix()
+    block[2 * frame] = left
+    block[2 * frame + 1] = right
   }
+}
+
+// The next sample of the left channel, and of the right.
+fn Choir.mix(edit self) -> (F32, F32) {
+  claim @singers.size == old @singers.size
+  claim every at, singer in @singers {
+    singer.samples_left == max(old @singers[at].samples_left - 1, 0)
+  }
+
+  claim if (old self).is_silent_after(0) { result.0 == 0.0 and result.1 == 0.0 }
+  claim result.0.abs() <= 0.81 and result.1.abs() <= 0.81
+
+  var left = 0.0, right = 0.0
+  for at in 0..@singers.size {
+    invariant left.abs() <= 200.0 * F64(at) and right.abs() <= 200.0 * F64(at)
+    invariant if (old self).is_silent_after(0) { left == 0.0 and right == 0.0 }
+
+    sample = @singers[at].sample()
+    share = right_shares[at % right_shares.size]
+    left += sample * (1.0 - share)
+    right += sample * share
+  }
+
+  @recent_peak = max(max(left.abs(), right.abs()), max(@recent_peak * 0.99998, loudest))
+  (F32(left * loudest / @recent_peak), F32(right * loudest / @recent_peak))
 }

@@ -19,16 +19,22 @@ fn singing(tone: Tone) -> Choir {
   choir
 }
 
-// The left channel of the next few milliseconds.
+// The next few milliseconds, with both channels in turn.
 fn listen(edit choir: Choir, milliseconds: Int) -> List<F64> {
   var block = List.filled(milliseconds * 96, F32(0.0))
   choir.fill(edit block)
-  List.filled_by(block.size / 2, at => F64(block[2 * at]))
+  block.map(sample => F64(sample))
+}
+
+type Side = left | right
+
+fn channel(samples: [F64], side: Side) -> List<F64> {
+  List.filled_by(samples.size / 2, at => samples[2 * at + Int(side)])
 }
 
 fn recording(tone: Tone) -> List<F64> {
   var choir = singing(tone)
-  listen(edit choir, 200)
+  channel(listen(edit choir, 200), :left)
 }
 
 fn peak(samples: [F64]) -> F64 {
@@ -83,5 +89,28 @@ test "six of any can are audible together, and don't clip" (parts: Parts, pull: 
   choir.hear(List.filled(6, tone))
   samples = listen(edit choir, 50)
   expect samples.all(sample => sample.abs() < 1.0)
-  expect (peak(samples) > 0.05) == (tone is not none)
+  for side in Side.all {
+    expect (peak(channel(samples, side)) > 0.05) == (tone is not none)
+  }
+}
+
+test "each can is heard from its own side of the shelf" {
+  spot = each(0..6)
+  var choir = Choir(6)
+  choir.hear(List.filled_by(6, at => if at == spot { some(steady(:round)) } else { none }))
+  samples = listen(edit choir, 50)
+  balance = peak(channel(samples, :right)) / peak(channel(samples, :left))
+  expect balance.is_near([35.0 / 65.0, 1.0, 65.0 / 35.0][spot % 3], 0.001)
+}
+
+test "a reed that stops leaves no trace in its neighbor's call" {
+  (low, high) = (steady(:round), steady(:slit, hertz: 300.0))
+  var duet = Choir(2), solo = Choir(2)
+  duet.hear([some(low), some(high)])
+  solo.hear([some(low), none])
+  expect listen(edit duet, 5) != listen(edit solo, 5)
+  duet.hear([some(low), none])
+  expect listen(edit duet, 20) != listen(edit solo, 20)
+  after = listen(edit duet, 100)
+  expect after == listen(edit solo, 100) and peak(after) > 0.1
 }

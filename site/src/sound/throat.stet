@@ -33,7 +33,11 @@ pub type Throat {
 
 pub fn Throat.new() -> Throat { Throat {} }
 
-pub fn Throat.sample(edit self, tone: Tone) -> F64 {
+// A throat's samples are within a few units of zero. Nothing proves that its filters are stable, so
+// each sample is checked against this, and one that has blown up panics before it can be heard.
+pub type Sample = F64 where it.abs() <= 100.0
+
+pub fn Throat.sample(edit self, tone: Tone) -> Sample {
   @glide_toward(tone)
   waver = waver_of(tone.creature)
   @waver_phase = (@waver_phase + waver.hertz / sample_rate).floor_mod(1.0)
