@@ -53,6 +53,10 @@ pub fn Works.tick(edit self, parts: Parts, pull: Pull) {
   claim if old @speed == 0 and pull <= 0 { @place <= old @place }
   claim if old @speed == 0 and pull >= 0 { @place >= old @place }
 
+  // A weight that has landed stops dead, and stays there until it's pulled away.
+  claim if old @place == travel and old @speed >= 0 and pull >= 0 { @speed == 0 }
+  claim if old @place == 0 and old @speed <= 0 and pull <= 0 { @speed == 0 }
+
   room = if pull > 0 { travel - @place } else { @place }
   sinking = sinking_speed(parts, pull.abs(), room)
   wanted = (@speed * (inertia - 1) + (if pull > 0 { sinking } else { -sinking })) / inertia
@@ -79,4 +83,10 @@ pub proof fn sinks_no_slower(less: Parts, more: Parts, pull: Int, room: Int) {
   require 0 <= pull <= max_pull, 0 <= room <= travel
   require less.weight <= more.weight, less.leak <= more.leak
   claim sinking_speed(less, pull, room) <= sinking_speed(more, pull, room)
+}
+
+// A weight that's no slower, in either direction, with a leak that's no wider, gives no less air.
+pub proof fn blows_no_less(slower: Works, leakier: Parts, faster: Works, tighter: Parts) {
+  require slower.speed.abs() <= faster.speed.abs(), leakier.leak >= tighter.leak
+  claim slower.flow(leakier) <= faster.flow(tighter)
 }
