@@ -3,22 +3,14 @@
 import assert from "node:assert/strict"
 import { setTimeout as sleep } from "node:timers/promises"
 import { withTab } from "./support/chromium.mjs"
+import { addMicrophone } from "./support/microphone.mjs"
 
-// This runs in the page, and taps whatever is connected to the speakers.
-function addMicrophone() {
-  const connect = AudioNode.prototype.connect
-  const samples = new Float32Array(32768)
-  let analyser
-  AudioNode.prototype.connect = function (target) {
-    if (target instanceof AudioDestinationNode) {
-      analyser = connect.call(this, new AnalyserNode(this.context, { fftSize: samples.length }))
-    }
-    return connect.call(this, target)
-  }
-  window.loudest = () => {
-    analyser?.getFloatTimeDomainData(samples)
-    return samples.reduce((most, sample) => Math.max(most, Math.abs(sample)), 0)
-  }
+// This runs in the page, and holds each frame back by `frameDelay` milliseconds.
+function addFrameDelay() {
+  const request = window.requestAnimationFrame
+  window.frameDelay = 0
+  window.requestAnimationFrame = draw =>
+    frameDelay ? setTimeout(() => request(draw), frameDelay) : request(draw)
 }
 
 await withTab(process.env.SITE, async (command, address) => {
@@ -44,14 +36,17 @@ await withTab(process.env.SITE, async (command, address) => {
   }
 
   const isSounding = "!!document.querySelector('.sounding')"
+  const isSilent = `!${isSounding} && loudest() === 0`
   await command("Page.enable")
-  await command("Page.addScriptToEvaluateOnNewDocument", { source: `(${addMicrophone})()` })
+  for (const script of [addMicrophone, addFrameDelay]) {
+    await command("Page.addScriptToEvaluateOnNewDocument", { source: `(${script})()` })
+  }
   await command("Page.navigate", { url: address })
 
   // The very first flip is heard, and ends in exact silence.
   await click("Flip Zorp")
   await until("loudest() > 0.05")
-  await until(`!${isSounding} && loudest() === 0`)
+  await until(isSilent)
 
   // With the sound off, a can works without being heard.
   await click("Sound")
@@ -62,4 +57,44 @@ await withTab(process.env.SITE, async (command, address) => {
   await click("Sound")
   await click("Flip Buttercup")
   await until("loudest() > 0.05")
+  await until(isSilent)
+
+  const overhangs = []
+  for (const [name, side] of [["Buttercup", 0], ["Clover", 1], ["Bramble", 0]]) {
+    await read("window.finish = record()")
+    await click(`Flip ${name}`)
+    await until(isSounding)
+    await until(isSilent)
+    const { pitches, peaks, overhang } = await read("finish()")
+    overhangs.push(overhang)
+
+    // A call has the pitch that the workbench shows. It holds that for about half its length.
+    const caption = await read("document.querySelector('figcaption').textContent")
+    const shown = Number(caption.match(/up to (\d+) Hz/)[1])
+    const heard = pitches.sort((a, b) => a - b)[Math.floor(0.7 * pitches.length)]
+    assert(Math.abs(heard / shown - 1) < 0.03, `${name} shows ${shown} Hz, and plays ${heard}`)
+    assert(peaks[side] > 1.5 * peaks[1 - side], `${name}'s left and right peak at ${peaks}`)
+  }
+
+  // A reed is told when its weight stops, and isn't just left to time out after 250 ms. A busy
+  // machine can hold up any one message, so this goes by the quickest.
+  assert(Math.min(...overhangs) < 0.1, `the calls outlasted their weights by ${overhangs} s`)
+
+  // A shake stutters even at ten frames a second.
+  await read("frameDelay = 100")
+  await until("restarts() >= 2", async () => {
+    if (await read(isSilent)) {
+      await command("Input.dispatchKeyEvent", { type: "keyDown", key: "s", code: "KeyS" })
+      await command("Input.dispatchKeyEvent", { type: "keyUp", key: "s", code: "KeyS" })
+      await sleep(500)
+    }
+  })
+  await read("frameDelay = 0")
+  await until(`!document.querySelector('.bubble') && ${isSilent}`)
+
+  // When frames stop, as in a hidden tab, the weight hangs in mid-fall and its voice ends.
+  await click("Flip Buttercup")
+  await until("loudest() > 0.05")
+  await read("frameDelay = 1e6")
+  await until(`${isSounding} && loudest() === 0`)
 })
