@@ -149,3 +149,119 @@ test "a link that's cut short, or has an impossible part, is refused" {
   friend.click("Go to the shelf")
   expect friend.count(css("dialog")) == 0
 }
+
+// Each opening, both ends of each part, and names that a link or JSON could mangle.
+data Oddity { name: Str, weight: Int, leak: Int, reed: Int, opening: Str }
+
+const oddities = [
+  Oddity { name: "Salt & Pepper #1", weight: 20, leak: 0, reed: 4, opening: "round, oo" },
+  Oddity { name: "1+1=2? 100%25", weight: 200, leak: 100, reed: 40, opening: "oval, oh" },
+  Oddity { name: `"Moo" \ <b>`, weight: 21, leak: 99, reed: 5, opening: "wide, ah" },
+  Oddity { name: " Zoë 🐄 牛 ", weight: 199, leak: 1, reed: 39, opening: "slot, eh" },
+  Oddity { name: "", weight: 77, leak: 50, reed: 20, opening: "slit, ee" },
+]
+
+fn is_on_bench(tab: BrowserTab, can: Oddity) -> Bool {
+  tab.value("Name") == can.name
+    and tab.texts(css(".reading")) == ["{can.weight} g", "{can.leak}%", "{can.reed} mm"]
+    and tab.is_checked(can.opening)
+}
+
+test "an odd can comes back the same from the shelf, the barn and a link" {
+  set_time_limit(2m)
+  can = oddities[each(0..oddities.size)]
+  tab = open_tab("/")
+  tab.type("Name", can.name)
+  tab.type("Weight", "{can.weight}")
+  tab.type("Leak", "{can.leak}")
+  tab.type("Reed", "{can.reed}")
+  tab.click(can.opening)
+  tab.click("Save")
+  tab.click("Copy link")
+  expect tab.has_text(css(".toast"), "Copied a link")
+  (_, query) = (tab.copied() else "").cut('?')
+  wait(100ms)
+  tab.reload()
+  expect is_on_bench(tab, can)
+  tab.click("Work on Clover")
+  tab.click(css(".stall"))
+  expect is_on_bench(tab, can)
+  friend = open_tab("/?{query else ""}", browser: "friend")
+  friend.click("Let it in")
+  expect is_on_bench(friend, can)
+}
+
+test "the links that people have already sent still open" {
+  sent = `{"name":"Mabel","parts":{"weight":173,"leak":61,"reed":27,"opening":"slit"}}`
+  friend = open_tab("/?can={sent.percent_encode()}")
+  friend.click("Let it in")
+  expect has_mabel_on_bench(friend)
+}
+
+test "a can that differs in any one thing is saved beside the first" {
+  tab = open_tab("/")
+  tab.click("Save")
+  match each("Name", "Weight", "Leak", "Reed", "Opening") {
+    "Opening" => tab.click("oval, oh")
+    field => tab.type(field, "33")
+  }
+
+  tab.click("Save")
+  wait(100ms)
+  tab.reload()
+  expect tab.count(css(".stall")) == 2
+}
+
+test "the barn sorts by name, and removes and brings back just the cans that are picked" {
+  tab = open_tab("/")
+  tab.type("Name", "daisy")
+  for name in ["daisy", "Zorp", "Clover"] {
+    tab.click("Work on {name}")
+    tab.click("Save")
+  }
+
+  expect tab.texts(css(".stall b")) == ["Clover", "daisy", "Zorp"]
+  tab.click("Remove Zorp")
+  tab.click("Remove daisy")
+  expect tab.texts(css(".stall b")) == ["Clover"]
+  expect tab.has_text(css(".toast:nth-child(2)"), "Zorp has left the barn.")
+  tab.click(css(".toast:nth-child(2) button", text: "Bring back"))
+  wait(100ms)
+  tab.reload()
+  expect tab.texts(css(".stall b")) == ["Clover", "Zorp"]
+}
+
+test "a change in another tab empties Undo, and the rest of an edit can still be undone" {
+  (tab, other) = (open_tab("/"), open_tab("/"))
+  tab.type("Name", "Ma")
+  expect tab.is_enabled("Undo")
+  other.click("Work on Dolly")
+  other.type("Name", "Shaun")
+  wait(100ms)
+  expect tab.is_disabled("Undo")
+  tab.type("Name", "Mabel")
+  tab.click("Undo")
+  expect tab.texts(css(".name-plate"))[..2] == ["Ma", "Shaun"]
+}
+
+test "a can from the barn is undone apart from the edit after it, and only if it changed anything" {
+  tab = open_tab("/")
+  tab.click("Save")
+  tab.click("Put Buttercup on the shelf")
+  expect tab.is_disabled("Undo")
+  tab.click("Work on Zorp")
+  tab.click("Put Buttercup on the shelf")
+  tab.type("Leak", "70")
+  tab.click("Undo")
+  expect tab.value("Name") == "Buttercup" and tab.texts(css(".reading"))[1] == "10%"
+  tab.click("Undo")
+  expect tab.value("Name") == "Zorp"
+}
+
+test "a name is cut off at 16 letters, and what's left is kept" {
+  tab = open_tab("/")
+  tab.type("Name", "Buttercup the Magnificent")
+  expect tab.value("Name") == "Buttercup the Ma"
+  tab.reload()
+  expect tab.value("Name") == "Buttercup the Ma"
+}
