@@ -1,4 +1,5 @@
 import ./design { first_herd }
+import ./works
 
 const herd = first_herd.map(it => it.parts)
 
@@ -47,6 +48,32 @@ test "turning the shelf over makes every can call, and so does turning it back" 
     toy.turn_over()
     expect calls(edit toy, 7) == [1, 1, 1, 1, 1, 1] and toy.tilt.value == angle
   }
+}
+
+test "a flip and a turning over both make a call, however things were left" {
+  var toy = Shelf()
+  toy.tilt_to(each(-90.0, 60.0, 130.0))
+  _ = calls(edit toy, 12)
+  toy.flip(0)
+  expect calls(edit toy, 7) == [1, 0, 0, 0, 0, 0]
+  toy.rock()
+  _ = calls(edit toy, 4)
+  toy.turn_over()
+  _ = calls(edit toy, 7)
+  expect toy.cans.all(it => it.works.place == 0 or it.works.place == works.travel)
+  toy.turn_over()
+  expect calls(edit toy, 7) == [1, 1, 1, 1, 1, 1]
+}
+
+test "a can on an upturned shelf still follows the hand that lifts it" {
+  (tilt, toward_lid) = each((0.0, 1.0), (180.0, -1.0))
+  var toy = Shelf()
+  toy.tilt_to(tilt)
+  _ = calls(edit toy, 7)
+  toy.grab(2)
+  toy.drag(2, 0.0, 100.0)
+  _ = calls(edit toy, 1)
+  expect toy.cans[2].mount.slide.value * toward_lid > 20.0
 }
 
 test "a slight slope is only enough for the lighter reeds" {
@@ -107,5 +134,22 @@ test "uneven frames have the motion and gaps of single ticks" (steps: List<(Nudg
 
       expect toy.cans == twin.cans
     }
+  }
+}
+
+// The page doesn't advance a shelf that's at rest, so whatever was still to happen never would.
+test "a shelf at rest has nothing left to do" {
+  var toy = Shelf()
+  match each("flip", "stampede", "rock", "creep") {
+    "flip" => toy.flip(0)
+    "stampede" => toy.stampede()
+    "rock" => toy.rock()
+    else => toy.tilt_to(100.0)
+  }
+
+  for _ in 0..1000 {
+    (was_at_rest, before) = (toy.is_at_rest(), copy toy)
+    _ = toy.advance(herd, 4)
+    expect not was_at_rest or toy == before
   }
 }

@@ -57,3 +57,14 @@ test "only a tiny reed hops between notes" {
 
   expect hops == expected_hops
 }
+
+test "the call on the way back opens from a hum too" {
+  var inside = Works(), heard = List<Tone>()
+  while inside.place < travel { inside.tick(cow, 1000) }
+  while inside.place > 0 {
+    inside.tick(cow, -1000)
+    if tone_of(cow, inside) is some(tone) { heard.push(tone) }
+  }
+
+  expect heard[0].openness < 0.05 and middle(heard).openness == 1.0
+}

@@ -82,6 +82,59 @@ test "each vowel is strongest at its own resonance" {
   expect energy_at(ee, 2520.0) > 2.0 * max(energy_at(oo, 2520.0), energy_at(ah, 2520.0))
 }
 
+test "each of the five openings has a harmonic at which it outdoes all the others" {
+  (own, hertz) = each(
+    (Opening.round, 720.0),
+    (Opening.oval, 480.0),
+    (Opening.wide, 1320.0),
+    (Opening.slot, 1920.0),
+    (Opening.slit, 2520.0),
+  )
+
+  rivals = Opening.all.filter(it => it != own).map(it => energy_at(recording(steady(it)), hertz))
+  expect rivals.all(rival => energy_at(recording(steady(own)), hertz) > 1.2 * rival)
+}
+
+test "a reed fades out with no click, and its next call starts afresh" {
+  var choir = singing(steady(:round))
+  opening = listen(edit choir, 100)
+  choir.hear([none])
+  _ = listen(edit choir, 19)
+  expect 0.0 < peak(listen(edit choir, 1)) <= 0.05 * peak(opening)
+  choir.hear([some(steady(:round))])
+  expect listen(edit choir, 100) == opening
+}
+
+test "a call is the same however often its tone is repeated, and however its blocks are cut" {
+  var whole = singing(steady(:wide)), chopped = singing(steady(:wide)), pieces = List<F64>()
+  for _ in 0..25 {
+    chopped.hear([some(steady(:wide))])
+    pieces.append(listen(edit chopped, 4))
+  }
+
+  expect pieces == listen(edit whole, 100)
+}
+
+// How loud the first can is in the last 100 ms of this many tenths of a second.
+fn solo_peak(edit choir: Choir, tenths: Int) -> F64 {
+  var latest = 0.0
+  for _ in 0..tenths {
+    choir.hear(List.filled_by(6, at => if at == 0 { some(steady(:round)) } else { none }))
+    latest = peak(listen(edit choir, 100))
+  }
+
+  latest
+}
+
+test "a loud chorus turns the volume down, and it creeps back afterward" {
+  var choir = Choir(6)
+  usual = solo_peak(edit choir, 2)
+  choir.hear(List.filled(6, some(steady(:round))))
+  expect peak(listen(edit choir, 200)).is_near(0.8, 0.001)
+  expect solo_peak(edit choir, 2) < 0.7 * usual
+  expect solo_peak(edit choir, 20) > 0.9 * usual
+}
+
 test "six of any can are audible together, and don't clip" (parts: Parts, pull: Pull) {
   var inside = Works(), choir = Choir(6)
   for _ in 0..30 { inside.tick(parts, pull.abs()) }
