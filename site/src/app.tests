@@ -1,4 +1,4 @@
-import test_tabs { css, open_tab, wait }
+import test_tabs { becomes_true, css, open_tab, wait }
 import ./helpers { NoAudio }
 
 with test_tabs, speaker.AudioDevice = NoAudio {}
@@ -125,4 +125,50 @@ test "a bubble stays above its can on a tilted shelf" {
 
   // A quarter turn carries the can from (-252, -146) to (146, -252).
   expect tab.attribute(css(".bubble"), "transform") == "translate(146 -386)"
+}
+
+test "each number key flips its own can, once however long it's held" {
+  tab = open_tab("/")
+  tab.set_frame_rate(10)
+  for number in 1..=6 {
+    tab.key_down("{number}")
+    tab.key_repeat("{number}")
+    tab.key_up("{number}")
+    wait(1s)
+    expect tab.attribute(css("#spot-{number} .turning"), "transform") == "rotate(180.0)"
+    expect tab.count(css(`.turning[transform="rotate(0.0)"]`)) == 6 - number
+  }
+}
+
+test "the keys and the bench's buttons move the chosen can, and no other" {
+  tab = open_tab("/")
+  tab.set_frame_rate(10)
+  tab.click("Work on Dolly")
+  control = each("s", "r", "Flip", "Shake", "Roll")
+  if control.size == 1 { tab.press(control) } else { tab.click(control) }
+  expect becomes_true(1s, () => tab.count(css("#spot-2 .sounding")) == 1)
+  expect tab.count(css(".bubble")) == 1
+}
+
+test "a call takes as long on a slow screen as on a fast one" {
+  tab = open_tab("/")
+  tab.set_frame_rate(each(10, 60, 144))
+  tab.click("Flip Buttercup")
+
+  // The can takes 0.2 s to turn far enough, and the workbench says that the call lasts 1.7 s.
+  wait(1800ms)
+  expect tab.count(css(".sounding")) == 1
+  wait(300ms)
+  expect tab.count(css(".sounding")) == 0
+}
+
+test "a weight waits while its tab is hidden, and then carries on" {
+  tab = open_tab("/")
+  tab.click("Flip Buttercup")
+  wait(600ms)
+  tab.hide()
+  wait(1m)
+  tab.show()
+  wait(600ms)
+  expect tab.count(css("#spot-1 .sounding")) == 1
 }
