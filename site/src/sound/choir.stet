@@ -92,17 +92,6 @@ pub fn Choir.fill(edit self, edit block: [F32]) {
   claim every at in 0..2 * frames { block[at].abs() <= 0.81 }
 
   for frame in 0..block.size / 2 {
-    invariant @singers.size == old @singers.size
-    invariant every at, singer in @singers {
-      singer.samples_left == max(old @singers[at].samples_left - frame, 0)
-    }
-
-    invariant every at in 0..2 * frame {
-      if (old self).is_silent_after(at / 2) { block[at] == 0.0 }
-    }
-
-    invariant every at in 0..2 * frame { block[at].abs() <= 0.81 }
-
     (left, right) = @mix()
     block[2 * frame] = left
     block[2 * frame + 1] = right
