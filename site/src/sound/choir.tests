@@ -1,5 +1,7 @@
 import math { tau }
+import ../rules/design { first_herd }
 import ../rules/parts { Opening, Parts }
+import ../rules/shelf { Shelf }
 import ../rules/works { Pull, Works }
 
 fn steady(opening: Opening, hertz: F64 = 120.0) -> Tone {
@@ -166,4 +168,43 @@ test "a reed that stops leaves no trace in its neighbor's call" {
   expect listen(edit duet, 20) != listen(edit solo, 20)
   after = listen(edit duet, 100)
   expect after == listen(edit solo, 100) and peak(after) > 0.1
+}
+
+// What the first can is heard to do in the next few seconds, with a frame every so many ticks.
+fn perform(edit toy: Shelf, parts: Parts, seconds: Int, ticks_a_frame: Int) -> List<F64> {
+  var choir = Choir(1), samples = List<F64>()
+  for _ in 0..seconds * 250 / ticks_a_frame {
+    choir.hear(toy.advance(List.filled(can_count, parts), ticks_a_frame)[..1])
+    samples.append(channel(listen(edit choir, 4 * ticks_a_frame), :left))
+  }
+
+  samples
+}
+
+// A click is a corner in the wave that's sharper than any of the reed's own.
+fn sharpest_corner(samples: [F64]) -> F64 {
+  peak(
+    List.filled_by(samples.size - 2, at => samples[at] - 2.0 * samples[at + 1] + samples[at + 2])
+  )
+}
+
+// How many times the sound dies away to nothing.
+fn endings(samples: [F64]) -> Int {
+  var count = 0
+  for at in 1..samples.size {
+    if samples[at] == 0.0 and samples[at - 1] != 0.0 { count += 1 }
+  }
+
+  count
+}
+
+test "a shaken lamb is heard as 14 calls with no clicks, on a fast screen too" {
+  set_time_limit(2m)
+  (bramble, ticks_a_frame) = (first_herd[3].parts, each(4, 2, 1))
+  var flipped = Shelf(), shaken = Shelf()
+  flipped.flip(0)
+  shaken.shake(0)
+  stutter = perform(edit shaken, bramble, 3, ticks_a_frame)
+  expect sharpest_corner(stutter) <= sharpest_corner(perform(edit flipped, bramble, 1, 4))
+  expect endings(stutter) == 14
 }
