@@ -12,9 +12,17 @@ const patience_samples = 12_000
 type Singer { tone: Tone? = none, samples_left: Int = 0, throat: Throat = Throat() }
   claim 0 <= @samples_left <= patience_samples
 
+// From 0 for silence, up to `fade_samples`.
+fn Singer.volume(self) -> Int { min(@samples_left, fade_samples) }
+
 fn Singer.hear(edit self, tone: Tone?) {
   claim if tone is none { @samples_left <= min(old @samples_left, 960) }
   claim if tone is not none { @samples_left == 12_000 and identical(@tone, tone) }
+
+  // Whenever a tone comes, it makes no jump in a sound that's under way, which would click.
+  claim if old @volume() > 0 {
+    @volume() == old @volume() and identical(@throat, old @throat)
+  }
 
   if tone is none {
     @samples_left = min(@samples_left, fade_samples)
@@ -35,7 +43,7 @@ fn Singer.sample(edit self) -> F64 {
   if @samples_left == 0 { return 0.0 }
   @samples_left -= 1
   sung = @tone else return 0.0
-  @throat.sample(sung) * F64(min(@samples_left, fade_samples)) / F64(fade_samples)
+  @throat.sample(sung) * F64(@volume()) / F64(fade_samples)
 }
 
 // The cans stand three to a row, and each is heard from its own side.

@@ -208,3 +208,28 @@ test "a shaken lamb is heard as 14 calls with no clicks, on a fast screen too" {
   expect sharpest_corner(stutter) <= sharpest_corner(perform(edit flipped, bramble, 1, 4))
   expect endings(stutter) == 14
 }
+
+// Up to 32 ms, which takes in every point of a fade.
+type Pause = Int where 0 <= it <= 32
+
+test "however a reed starts and stops, it never clicks" (steps: List<(Bool, Pause)>) {
+  // With the lips shut the wave is smooth, so that a click stands out.
+  hum = Tone { ..steady(:round), openness: 0.0 }
+  var choir = singing(hum), samples = channel(listen(edit choir, 60), :left)
+  usual = sharpest_corner(samples)
+  for (is_sounding, milliseconds) in steps {
+    choir.hear([if is_sounding { some(hum) } else { none }])
+    samples.append(channel(listen(edit choir, milliseconds), :left))
+  }
+
+  expect sharpest_corner(samples) < 1.5 * usual
+}
+
+test "a tone that comes just as a voice is giving up doesn't click" {
+  hum = Tone { ..steady(:round), openness: 0.0 }
+  var choir = singing(hum), samples = channel(listen(edit choir, each(232, 238, 244)), :left)
+  usual = sharpest_corner(samples)
+  choir.hear([some(hum)])
+  samples.append(channel(listen(edit choir, 40), :left))
+  expect sharpest_corner(samples) < 1.5 * usual
+}
