@@ -9,11 +9,24 @@ const fade_samples = 960
 // If the page says nothing for a quarter of a second, as in a hidden tab, its weights have stopped.
 const patience_samples = 12_000
 
-type Singer { tone: Tone? = none, samples_left: Int = 0, throat: Throat = Throat() }
+type Singer {
+  tone: Tone? = none,
+  samples_left: Int = 0,
+  // A call that has begun to fade goes on to its end, and the next one waits for the throat. So no
+  // pause is too short to hear.
+  last_tone: Tone? = none,
+  samples_to_wait: Int = 0,
+  throat: Throat = Throat(),
+}
   claim 0 <= @samples_left <= patience_samples
+  claim 0 <= @samples_to_wait <= min(@samples_left, 960)
 
 // From 0 for silence, up to `fade_samples`.
-fn Singer.volume(self) -> Int { min(@samples_left, fade_samples) }
+fn Singer.volume(self) -> Int {
+  if @samples_to_wait > 0 { @samples_to_wait } else { min(@samples_left, fade_samples) }
+}
+
+fn Singer.is_fading(self) -> Bool { @samples_to_wait > 0 or @samples_left <= fade_samples }
 
 fn Singer.hear(edit self, tone: Tone?) {
   claim if tone is none { @samples_left <= min(old @samples_left, 960) }
@@ -24,13 +37,19 @@ fn Singer.hear(edit self, tone: Tone?) {
     @volume() == old @volume() and identical(@throat, old @throat)
   }
 
+  // Nor does it call off a fade.
+  claim if old @volume() > 0 and old @is_fading() { @is_fading() }
+
   if tone is none {
     @samples_left = min(@samples_left, fade_samples)
     return
   }
 
-  // A call that has all but died away starts afresh, with its own attack.
-  if @samples_left < fade_samples / 2 { @throat = Throat() }
+  if @is_fading() and @samples_to_wait == 0 {
+    @last_tone = @tone
+    @samples_to_wait = @samples_left
+  }
+
   @tone = tone
   @samples_left = patience_samples
 }
@@ -40,10 +59,27 @@ fn Singer.sample(edit self) -> F64 {
   claim if old @samples_left == 0 { result == 0.0 }
   claim result.abs() <= 101.0
 
+  // A fade goes down a step at a time, all the way to silence.
+  claim if old @is_fading() and old @volume() > 1 {
+    @is_fading() and @volume() == old @volume() - 1
+  }
+
+  claim if old @volume() == 1 { result == 0.0 }
+
   if @samples_left == 0 { return 0.0 }
+  tone = if @samples_to_wait > 0 { @last_tone } else { @tone }
+  volume = if @is_fading() { @volume() - 1 } else { fade_samples }
   @samples_left -= 1
-  sung = @tone else return 0.0
-  @throat.sample(sung) * F64(@volume()) / F64(fade_samples)
+  if @samples_to_wait > 0 { @samples_to_wait -= 1 }
+
+  // The next call starts afresh, with its own attack.
+  if volume == 0 {
+    @throat = Throat()
+    return 0.0
+  }
+
+  sung = tone else return 0.0
+  @throat.sample(sung) * F64(volume) / F64(fade_samples)
 }
 
 // The cans stand three to a row, and each is heard from its own side.

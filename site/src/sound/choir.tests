@@ -233,3 +233,15 @@ test "a tone that comes just as a voice is giving up doesn't click" {
   samples.append(channel(listen(edit choir, 40), :left))
   expect sharpest_corner(samples) < 1.5 * usual
 }
+
+test "a call that comes during a fade waits for it, and is then heard whole" {
+  (low, high, pause) = (steady(:round), steady(:slit, hertz: 300.0), each(0, 4, 16))
+  var both = singing(low), first = singing(low), second = singing(high)
+  expect listen(edit both, 50) == listen(edit first, 50)
+  both.hear([none])
+  first.hear([none])
+  expect listen(edit both, pause) == listen(edit first, pause)
+  both.hear([some(high)])
+  expect listen(edit both, 20 - pause) == listen(edit first, 20 - pause)
+  expect listen(edit both, 50) == listen(edit second, 50)
+}
