@@ -95,3 +95,14 @@ test "leaving the tab in the middle of a drag lets go" {
   wait(1s)
   expect dollys_angle(tab) == "rotate(65.0)"
 }
+
+test "two cans that are tapped together both flip" {
+  set_time_limit(2m)
+  tab = open_stage()
+  tab.finger_down(css(".stage"), -250.0, -140.0)
+  tab.finger_down(css(".stage"), 0.0, -140.0, finger: 2)
+  tab.finger_up()
+  tab.finger_up(finger: 2)
+  wait(2s)
+  expect tab.count(css(`.turning[transform="rotate(180.0)"]`)) == 2
+}
