@@ -106,3 +106,61 @@ test "two cans that are tapped together both flip" {
   wait(2s)
   expect tab.count(css(`.turning[transform="rotate(180.0)"]`)) == 2
 }
+
+type OtherFinger = absent | on_same_can | on_next_can | tipping_next_can | on_woodwork | on_wall
+
+fn put_down(tab: BrowserTab, other: OtherFinger) {
+  stage = css(".stage")
+  match other {
+    :absent => {}
+    :on_same_can => tab.finger_down(stage, 40.0, -100.0, finger: 2)
+    :on_next_can | :tipping_next_can => tab.finger_down(stage, 250.0, -140.0, finger: 2)
+    :on_woodwork => tab.finger_down(stage, -120.0, 0.0, finger: 2)
+    :on_wall => tab.finger_down(stage, 420.0, 0.0, finger: 2)
+  }
+
+  if other == :tipping_next_can { tab.finger_move(stage, 300.0, -140.0, finger: 2) }
+}
+
+test "a tap flips its can just once, whatever another finger is doing" {
+  set_time_limit(3m)
+  tab = open_stage()
+  var flips = 0
+  for other in OtherFinger.all {
+    for is_other_first in [true, false] {
+      if is_other_first { put_down(tab, other) }
+      tab.finger_down(css(".stage"), 0.0, -140.0)
+      if not is_other_first { put_down(tab, other) }
+      tab.finger_up()
+      if other != :absent { tab.finger_up(finger: 2) }
+      wait(1500ms)
+      flips += 1
+      expect (other, dollys_angle(tab)) == (other, some("rotate({180 * flips}.0)"))
+    }
+  }
+}
+
+test "a touch that's canceled, or a press that's left behind, flips nothing" {
+  set_time_limit(2m)
+  tab = open_stage()
+  tab.finger_down(css(".stage"), 0.0, -140.0)
+  tab.cancel_touch()
+  point(tab, 0.0, -140.0)
+  tab.pointer_down()
+  tab.hide()
+  tab.show()
+  wait(2s)
+  expect dollys_angle(tab) == "rotate(0.0)"
+}
+
+test "a click with no press, as from a screen reader, flips a can even after a drag" {
+  set_time_limit(2m)
+  tab = open_stage()
+  tab.finger_down(css(".stage"), 250.0, -140.0)
+  tab.finger_move(css(".stage"), 300.0, -140.0)
+  tab.finger_up()
+  wait(1s)
+  tab.fire_event("Flip Dolly", "click")
+  wait(2s)
+  expect dollys_angle(tab) == "rotate(180.0)"
+}
