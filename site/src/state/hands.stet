@@ -7,6 +7,9 @@ import ./play
 const tap_slack = 7.0
 const degrees_per_pixel = 1.3
 
+// A browser's click comes no later than this after its pointer is lifted.
+const longest_echo_ms = 500.0
+
 // Closer than this to the pivot, a pointer's bearing swings too wildly to follow.
 const pivot_pixels = 24.0
 
@@ -15,21 +18,30 @@ type Grip =
   | holding(spot: Spot, x: F64, y: F64)
   | tilting(bearing: F64?)
 
+fn Grip.spot(self) -> Spot? {
+  match self {
+    :pressing(spot, _, _) | :holding(spot, _, _) => spot
+    :tilting(_) => none
+  }
+}
+
 var grips = Map<Int, Grip>()
 
-// A drag ends in a click too, which mustn't flip the can.
-var was_dragged = false
+// When a pointer last came off a can, in milliseconds.
+var lifted_at: F64? = none
 
+// A can goes with the first finger that's on it.
 pub fn press_can(spot: Spot, event: PointerEvent) {
-  @was_dragged = false
-  if event.button == 0 {
+  is_taken = @grips.any((pointer, grip) => pointer != event.id and grip.spot() == spot)
+  if event.button == 0 and not is_taken {
     @grips[event.id] = :pressing(spot, event.client_x, event.client_y)
   }
 }
 
-pub fn click_can(spot: Spot) {
-  if not @was_dragged { play.flip(spot) }
-  @was_dragged = false
+// A screen reader may click with no press. Any other click only echoes a tap or a drag.
+pub fn click_can(spot: Spot, event: PointerEvent) {
+  if @lifted_at is some(time) and event.time_stamp - time < longest_echo_ms { return }
+  play.flip(spot)
 }
 
 pub fn press_shelf(event: PointerEvent) {
@@ -41,7 +53,6 @@ pub fn follow(event: PointerEvent) {
   match grip {
     :pressing(spot, x, y) => {
       if (event.client_x - x).hypot(event.client_y - y) <= tap_slack { return }
-      @was_dragged = true
       @grips[event.id] = :holding(spot, x, y)
       play.grab(spot)
       follow(event)
@@ -63,6 +74,14 @@ fn bearing_of(event: PointerEvent) -> F64? {
   x = event.client_x - stage.x - stage.width / 2.0
   y = event.client_y - stage.y - stage.height / 2.0
   if x.hypot(y) < pivot_pixels { none } else { y.atan2(x).to_degrees() }
+}
+
+// A tap can't wait for its click, since a browser sends none while several fingers are down.
+pub fn lift(event: PointerEvent) {
+  grip = copy @grips.get(event.id) else return
+  if grip.spot() is not none { @lifted_at = event.time_stamp }
+  if grip is :pressing(spot, _, _) { play.flip(spot) }
+  let_go(event.id)
 }
 
 pub fn let_go(pointer: Int) {

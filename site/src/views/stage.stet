@@ -20,7 +20,7 @@ pub view Stage() {
     role="group"
     aria-label="The shelf"
     on.pointermove={hands.follow(event)}
-    on.pointerup={hands.let_go(event.id)}
+    on.pointerup={hands.lift(event)}
     on.pointercancel={hands.let_go(event.id)}
   >
     <g class="shelf" transform="scale({zoom(@tilt).to_fixed(3)}) rotate({@tilt.to_fixed(1)})">
@@ -104,7 +104,7 @@ view Cubby(spot: Spot) {
       aria-label="Flip {@design.title()}"
       on.pointerdown={hands.press_can(spot, event)}
       on.pointermove={}
-      on.click={hands.click_can(spot)}
+      on.click={hands.click_can(spot, event)}
       on.keydown.enter={play.flip(spot)}
       on.keydown.space.prevent={play.flip(spot)}
     >
