@@ -164,3 +164,13 @@ test "a click with no press, as from a screen reader, flips a can even after a d
   wait(2s)
   expect dollys_angle(tab) == "rotate(180.0)"
 }
+
+test "two hands that turn the woodwork together don't turn it twice as far" {
+  set_time_limit(2m)
+  tab = open_stage()
+  tab.finger_down(css(".stage"), -390.0, 0.0)
+  tab.finger_down(css(".stage"), 390.0, 0.0, finger: 2)
+  tab.finger_move(css(".stage"), -260.0, -260.0)
+  tab.finger_move(css(".stage"), 260.0, 260.0, finger: 2)
+  expect tab.value("Tilt") == "45"
+}
