@@ -174,3 +174,34 @@ test "two hands that turn the woodwork together don't turn it twice as far" {
   tab.finger_move(css(".stage"), 260.0, 260.0, finger: 2)
   expect tab.value("Tilt") == "45"
 }
+
+test "the shelf turns as far as the fingers on it do, however many there are" {
+  set_time_limit(2m)
+  (count, degrees) = (each(1..=3), each(30, -60))
+  (tab, stage) = (open_stage(), css(".stage"))
+
+  // A finger that holds a can has no say in the tilt.
+  tab.finger_down(stage, 0.0, -140.0, finger: 4)
+  places = [(-390.0, 0.0), (390.0, 0.0), (120.0, 0.0)][..count]
+  for at, (x, y) in places { tab.finger_down(stage, x, y, finger: at + 1) }
+  (sine, cosine) = (F64(degrees).to_radians().sin(), F64(degrees).to_radians().cos())
+  for at, (x, y) in places {
+    tab.finger_move(stage, x * cosine - y * sine, x * sine + y * cosine, finger: at + 1)
+  }
+
+  expect tab.value("Tilt") == "{degrees}"
+}
+
+test "a can stays with the first finger on it, when a second comes and goes" {
+  set_time_limit(2m)
+  tab = open_stage()
+  (stage, pixel) = (css(".stage"), units_per_pixel(tab))
+  tab.finger_down(stage, 0.0, -140.0)
+  tab.finger_move(stage, 20.0 * pixel, -140.0)
+  tab.finger_down(stage, 0.0, -100.0, finger: 2)
+  tab.finger_move(stage, -40.0, -100.0, finger: 2)
+  tab.finger_up(finger: 2)
+  tab.finger_move(stage, 50.0 * pixel, -140.0)
+  wait(1s)
+  expect dollys_angle(tab) == "rotate(65.0)"
+}
