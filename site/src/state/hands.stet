@@ -63,7 +63,11 @@ pub fn follow(event: PointerEvent) {
       bearing = bearing_of(event)
       @grips[event.id] = :tilting(bearing)
       (some(from), some(to)) = (last_bearing, bearing) else return
-      play.tilt_to(play.toy.tilt.target + (to - from + 180.0).floor_mod(360.0) - 180.0)
+      turned = (to - from + 180.0).floor_mod(360.0) - 180.0
+
+      // The fingers on the woodwork share one turn between them.
+      fingers = @grips.count((_, other) => other is :tilting(_))
+      play.tilt_to(play.toy.tilt.target + turned / F64(fingers))
     }
   }
 }
