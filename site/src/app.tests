@@ -1,4 +1,4 @@
-import test_tabs { becomes_true, css, open_tab, wait }
+import test_tabs { BrowserTab, becomes_true, css, open_tab, wait }
 import ./helpers { NoAudio }
 
 with test_tabs, speaker.AudioDevice = NoAudio {}
@@ -171,4 +171,23 @@ test "a weight waits while its tab is hidden, and then carries on" {
   tab.show()
   wait(600ms)
   expect tab.count(css("#spot-1 .sounding")) == 1
+}
+
+// Holds a key down for a second, while it repeats as a keyboard's does.
+fn hold(tab: BrowserTab, key: Str) {
+  tab.key_down(key)
+  for _ in 0..25 {
+    wait(40ms)
+    tab.key_repeat(key)
+  }
+
+  tab.key_up(key)
+}
+
+test "holding Enter on a can flips it once" {
+  tab = open_tab("/")
+  tab.set_frame_rate(10)
+  tab.focus("Flip Dolly")
+  hold(tab, "enter")
+  expect tab.attribute(css("#spot-2 .turning"), "transform") == "rotate(180.0)"
 }
