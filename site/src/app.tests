@@ -191,3 +191,36 @@ test "holding Enter on a can flips it once" {
   hold(tab, "enter")
   expect tab.attribute(css("#spot-2 .turning"), "transform") == "rotate(180.0)"
 }
+
+// Where the shelf and its cans are, and what they're saying.
+fn pose(tab: BrowserTab) -> List<Text> {
+  angles = List.filled_by(6, at => tab.attribute(css("#spot-{at + 1} .turning"), "transform"))
+  angles.map(it => it else "") + [tab.value("Tilt")] + tab.texts(css(".bubble"))
+}
+
+test "a key that's held on any control that moves a can does what one press does" {
+  set_time_limit(2m)
+  (control, key) = each(
+    ("Flip Dolly", "enter"),
+    ("Flip Dolly", "space"),
+    ("Flip", "enter"),
+    ("Shake", "enter"),
+    ("Roll", "enter"),
+    ("Turn over", "enter"),
+    ("Stampede", "enter"),
+    ("Rock", "enter"),
+    ("Put Buttercup on the shelf", "enter"),
+  )
+
+  (pressed, held) = (open_tab("/"), open_tab("/", browser: "other"))
+  for tab in [pressed, held] {
+    tab.set_frame_rate(10)
+    tab.click("Save")
+    tab.focus(control)
+  }
+
+  at_rest = pose(held)
+  pressed.press(key)
+  hold(held, key)
+  expect pose(held) == pose(pressed) and pose(held) != at_rest
+}
