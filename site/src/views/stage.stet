@@ -105,8 +105,8 @@ view Cubby(spot: Spot) {
       on.pointerdown={hands.press_can(spot, event)}
       on.pointermove={}
       on.click={hands.click_can(spot, event)}
-      on.keydown.enter={play.flip(spot)}
-      on.keydown.space.prevent={play.flip(spot)}
+      on.keydown.enter={if not event.repeat { play.flip(spot) }}
+      on.keydown.space.prevent={if not event.repeat { play.flip(spot) }}
     >
       <circle class="turntable" r="119"/>
       <g class="turning" transform="rotate({@angle.to_fixed(1)})">
