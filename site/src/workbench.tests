@@ -122,3 +122,16 @@ test "one burst of typing is undone in one step" {
   tab.click("Undo")
   expect tab.value("Name") == "Buttercup"
 }
+
+test "playing another can in the middle of a slide doesn't rebuild that can" {
+  set_time_limit(2m)
+  tab = open_tab("/")
+  tab.set_frame_rate(10)
+  tab.point_at("Weight", 100.0, 12.0)
+  tab.pointer_down()
+  tab.press("2")
+  tab.point_at("Weight", 300.0, 12.0)
+  tab.pointer_up()
+  tab.click("Work on Dolly")
+  expect tab.texts(css(".reading")) == ["130 g", "45%", "14 mm"]
+}
