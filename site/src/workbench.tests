@@ -1,4 +1,4 @@
-import test_tabs { css, open_tab, wait }
+import test_tabs { becomes_true, css, open_tab, wait }
 import ./helpers { NoAudio }
 import ./state/speaker
 
@@ -134,4 +134,52 @@ test "playing another can in the middle of a slide doesn't rebuild that can" {
   tab.pointer_up()
   tab.click("Work on Dolly")
   expect tab.texts(css(".reading")) == ["130 g", "45%", "14 mm"]
+}
+
+test "a slide changes only the can that it began on, however another is played meanwhile" {
+  set_time_limit(3m)
+  (tab, stage) = (open_tab("/"), css(".stage"))
+  tab.set_frame_rate(10)
+  how = each("key", "tap", "drag")
+  for part in ["Weight", "Leak", "Reed"] {
+    tab.click("Work on Buttercup")
+    tab.finger_down(part, 100.0, 12.0)
+    tab.finger_move(part, 150.0, 12.0)
+    halfway = tab.value(part)
+    if how == "key" { tab.press("2") } else { tab.finger_down(stage, 0.0, -140.0, finger: 2) }
+    if how == "drag" { tab.finger_move(stage, 50.0, -140.0, finger: 2) }
+    if how != "key" { tab.finger_up(finger: 2) }
+    tab.finger_move(part, 250.0, 12.0)
+    tab.finger_up()
+    expect tab.value("Name") == "Buttercup" and tab.value(part) != halfway
+    expect becomes_true(1s, () => tab.count(css(`#spot-2 .turning[transform="rotate(0.0)"]`)) == 0)
+    tab.click("Work on Dolly")
+    expect tab.value("Name") == "Dolly" and tab.texts(css(".reading")) == ["130 g", "45%", "14 mm"]
+  }
+}
+
+test "another can can be chosen once a slide has ended, however it ends" {
+  set_time_limit(2m)
+  tab = open_tab("/")
+  tab.set_frame_rate(10)
+  match each("off the slider", "canceled", "in another tab") {
+    "off the slider" => {
+      tab.point_at("Weight", 100.0, 12.0)
+      tab.pointer_down()
+      tab.point_at(css(".stage"), 0.0, -140.0)
+      tab.pointer_up()
+    }
+    "canceled" => {
+      tab.finger_down("Weight", 100.0, 12.0)
+      tab.cancel_touch()
+    }
+    else => {
+      tab.finger_down("Weight", 100.0, 12.0)
+      tab.hide()
+      tab.show()
+    }
+  }
+
+  tab.press("3")
+  expect tab.value("Name") == "Zorp"
 }
