@@ -1,6 +1,7 @@
 import icons { Icon }
 import widgets/toasts
 import ./rules/shelf { Shelf }
+import ./state/hands
 import ./state/keys
 import ./state/play
 import ./state/speaker
@@ -17,7 +18,12 @@ claim never uses speaker.send except [play.advance]
 with speaker.AudioDevice = speaker.WebAudio {}
 
 view Page() {
-  <main class="light" on.keydown={keys.press(event)}>
+  <main
+    class="light"
+    on.keydown={keys.press(event)}
+    on.pointerup={hands.lift(event)}
+    on.pointercancel={hands.let_go(event.id)}
+  >
     <Masthead/>
     <div class="playroom">
       <Stage/>

@@ -1,4 +1,4 @@
-// Turns the pointers on the stage into taps and drags. Each finger can hold something of its own.
+// Turns the pointers on the page into taps and drags. Each finger can hold something of its own.
 import page
 import ../rules/shelf { Spot }
 import ./play
@@ -17,15 +17,17 @@ type Grip =
   | pressing(spot: Spot, x: F64, y: F64)
   | holding(spot: Spot, x: F64, y: F64)
   | tilting(bearing: F64?)
+  | sliding
 
 fn Grip.spot(self) -> Spot? {
   match self {
     :pressing(spot, _, _) | :holding(spot, _, _) => spot
-    :tilting(_) => none
+    :tilting(_) | :sliding => none
   }
 }
 
 var grips = Map<Int, Grip>()
+pub live is_sliding = @grips.any((_, grip) => grip is :sliding)
 
 // When a pointer last came off a can, in milliseconds.
 var lifted_at: F64? = none
@@ -46,6 +48,10 @@ pub fn click_can(spot: Spot, event: PointerEvent) {
 
 pub fn press_shelf(event: PointerEvent) {
   if event.button == 0 { @grips[event.id] = :tilting(bearing_of(event)) }
+}
+
+pub fn press_slider(event: PointerEvent) {
+  if event.button == 0 { @grips[event.id] = :sliding }
 }
 
 pub fn follow(event: PointerEvent) {
@@ -69,6 +75,7 @@ pub fn follow(event: PointerEvent) {
       fingers = @grips.count((_, other) => other is :tilting(_))
       play.tilt_to(play.toy.tilt.target + turned / F64(fingers))
     }
+    :sliding => {}
   }
 }
 

@@ -5,6 +5,7 @@ import extra/undo
 import ../rules/design { Design, Name, first_herd }
 import ../rules/parts { Parts }
 import ../rules/shelf { Spot, can_count }
+import ./hands
 
 data Lineup { designs: List<Design> } where designs.size == can_count
 Lineup is Json
@@ -26,7 +27,9 @@ pub live can_undo = @history.can_undo()
 
 pub fn choose(spot: Spot) {
   finish_edit()
-  @chosen_spot = spot
+
+  // A slider that's being dragged would go on to change the other can.
+  if not hands.is_sliding { @chosen_spot = spot }
 }
 
 pub fn rename(name: Name) { alter(Design { ..@chosen, name }) }

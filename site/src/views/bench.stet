@@ -4,6 +4,7 @@ import ../rules/design { longest_name }
 import ../rules/parts { Opening, Parts }
 import ../rules/stray
 import ../state/barn
+import ../state/hands
 import ../state/herd
 import ../state/links
 import ../state/play
@@ -74,6 +75,7 @@ view Sliders(parts: Parts, on.refit: Parts) {
       min="20"
       max="200"
       value={parts.weight}
+      on.pointerdown={hands.press_slider(event)}
       on.input={on.refit(Parts { ..parts, weight: value })}
     />
   </Part>
@@ -84,6 +86,7 @@ view Sliders(parts: Parts, on.refit: Parts) {
       min="0"
       max="100"
       value={parts.leak}
+      on.pointerdown={hands.press_slider(event)}
       on.input={on.refit(Parts { ..parts, leak: value })}
     />
   </Part>
@@ -94,6 +97,7 @@ view Sliders(parts: Parts, on.refit: Parts) {
       min="4"
       max="40"
       value={parts.reed}
+      on.pointerdown={hands.press_slider(event)}
       on.input={on.refit(Parts { ..parts, reed: value })}
     />
   </Part>

@@ -20,8 +20,6 @@ pub view Stage() {
     role="group"
     aria-label="The shelf"
     on.pointermove={hands.follow(event)}
-    on.pointerup={hands.lift(event)}
-    on.pointercancel={hands.let_go(event.id)}
   >
     <g class="shelf" transform="scale({zoom(@tilt).to_fixed(3)}) rotate({@tilt.to_fixed(1)})">
       <Cabinet/>
