@@ -265,3 +265,13 @@ test "a name is cut off at 16 letters, and what's left is kept" {
   tab.reload()
   expect tab.value("Name") == "Buttercup the Ma"
 }
+
+test "the barn sorts names with accents, or in other alphabets, as a reader would" {
+  tab = open_tab("/")
+  for name in ["Яша", "Zorp", "анна", "Émile", "Eve"] {
+    tab.type("Name", name)
+    tab.click("Save")
+  }
+
+  expect tab.texts(css(".stall b")) == ["Émile", "Eve", "Zorp", "анна", "Яша"]
+}
