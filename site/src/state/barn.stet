@@ -1,5 +1,6 @@
 // The cans that have been saved. Each is a record of its own, so that two tabs can't overwrite each
 // other's, and one that's damaged doesn't take the rest with it.
+import locale
 import page
 import storage
 import widgets/toasts
@@ -9,9 +10,7 @@ pub data Stall { key id: Text, can: Design }
 
 live records = storage.records<Design>("barn")
 
-pub live stalls = @records.all
-  .map((id, can) => Stall { id, can })
-  .sorted_by(it => (it.can.title().lower_ascii(), it.id))
+pub live stalls = in_order(@records.all.map((id, can) => Stall { id, can }))
 
 pub live is_loading = @records.is_loading
 
@@ -30,3 +29,10 @@ pub action remove(stall: Stall) {
 }
 
 fn id_of(can: Design) -> Text? { @stalls.first_where(it => it.can == can)?.id }
+
+// Namesakes go by their ids, so that they keep their places from one visit to the next.
+fn in_order(unsorted: [Stall]) -> List<Stall> {
+  var sorted = unsorted.sorted_by(it => it.id)
+  locale.sort_by(edit sorted, it => it.can.title())
+  sorted
+}
