@@ -275,3 +275,11 @@ test "the barn sorts names with accents, or in other alphabets, as a reader woul
 
   expect tab.texts(css(".stall b")) == ["Émile", "Eve", "Zorp", "анна", "Яша"]
 }
+
+test "a barn whose can is damaged doesn't pass for an empty one" {
+  tab = open_tab("/")
+  tab.store_file("barn/mabel", "moo".bytes)
+  tab.reload()
+  wait(100ms)
+  expect tab.texts(css(".barn hgroup small")) == ["1 saved can couldn't be read."]
+}
