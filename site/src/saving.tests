@@ -283,3 +283,19 @@ test "a barn whose can is damaged doesn't pass for an empty one" {
   wait(100ms)
   expect tab.texts(css(".barn hgroup small")) == ["1 saved can couldn't be read."]
 }
+
+test "every record in the barn is either listed or counted as unreadable" {
+  set_time_limit(2m)
+  sound = `{"name":"Mabel","parts":{"weight":173,"leak":61,"reed":27,"opening":"slit"}}`
+  spoiled = ["", sound[..30], sound.replace("173", "999"), sound.replace("slit", "star")]
+  (listed, lost) = (each(0, 1), each(0, 1, 4))
+  tab = open_tab("/")
+  for at in 0..listed { tab.store_file("barn/sound-{at}", sound.bytes) }
+  for at in 0..lost { tab.store_file("barn/spoiled-{at}", spoiled[at].bytes) }
+  tab.reload()
+  wait(100ms)
+  notes = tab.texts(css(".barn hgroup small"))
+  expect tab.count(css(".stall")) == listed
+  expect notes.has("The cans that you save will live here.") == (listed + lost == 0)
+  expect notes.filter_map(note => note.cut(' ').0.to_int()).sum() == lost
+}
