@@ -12,7 +12,11 @@ live records = storage.records<Design>("barn")
 
 pub live stalls = in_order(@records.all.map((id, can) => Stall { id, can }))
 
-pub live is_loading = @records.is_loading
+pub live is_unavailable = @records.is_unavailable
+pub live unreadable_count = @records.unreadable.size
+
+pub live is_known_empty =
+  @stalls.is_empty() and @unreadable_count == 0 and not (@records.is_loading or @is_unavailable)
 
 // A can that the browser has refused to store doesn't count.
 pub fn holds(can: Design) -> Bool { not @records.has_failed and id_of(can) is not none }

@@ -11,8 +11,16 @@ pub view Barn() {
       <h2>"The barn"</h2>
       if not barn.stalls.is_empty() {
         <small>"Pick one to take {herd.chosen.title()}’s place."</small>
-      } else if not barn.is_loading {
+      } else if barn.is_known_empty {
         <small>"The cans that you save will live here."</small>
+      }
+      if barn.is_unavailable {
+        <small>"This browser wouldn't open the barn, so saved cans may be missing."</small>
+      }
+      if barn.unreadable_count > 0 {
+        <small>
+          "{barn.unreadable_count.with_noun("saved can", "saved cans")} couldn't be read."
+        </small>
       }
     </hgroup>
     <ul>
