@@ -299,3 +299,21 @@ test "every record in the barn is either listed or counted as unreadable" {
   expect notes.has("The cans that you save will live here.") == (listed + lost == 0)
   expect notes.filter_map(note => note.cut(' ').0.to_int()).sum() == lost
 }
+
+// Each notch of a slider is a step of its own from the keyboard, and a held key makes 30 a second.
+test "Undo still reaches a replaced can after more than a thousand small changes" {
+  set_time_limit(3m)
+  tab = open_tab("/")
+  tab.set_frame_rate(1)
+  tab.type("Name", "Mabel")
+  tab.click("Surprise me")
+  tab.type("Weight", "200")
+  tab.type("Leak", "99")
+  for _ in 0..501 {
+    tab.press("right")
+    tab.press("left")
+  }
+
+  while tab.is_enabled("Undo") and tab.value("Name") != "Mabel" { tab.click("Undo") }
+  expect tab.value("Name") == "Mabel"
+}
