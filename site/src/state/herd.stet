@@ -12,7 +12,8 @@ Lineup is Json
 
 data Placed { spot: Spot, can: Design }
 
-var history = undo.History<Placed>.new()
+// No step is forgotten, since it may hold the only copy of a can.
+var history = undo.History<Placed>.new(max_steps: Size.largest())
 
 // The many changes of one slide, or of one burst of typing, are undone together.
 var is_mid_edit = false
