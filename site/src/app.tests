@@ -224,3 +224,11 @@ test "a key that's held on any control that moves a can does what one press does
   hold(held, key)
   expect pose(held) == pose(pressed) and pose(held) != at_rest
 }
+
+test "the arrow keys tip the can that has the focus" {
+  tab = open_tab("/")
+  tab.set_frame_rate(10)
+  for _ in 0..3 { tab.press_in("Flip Dolly", "right") }
+  wait(2s)
+  expect tab.attribute(css("#spot-2 .turning"), "transform") == "rotate(30.0)"
+}
