@@ -232,3 +232,21 @@ test "the arrow keys tip the can that has the focus" {
   wait(2s)
   expect tab.attribute(css("#spot-2 .turning"), "transform") == "rotate(30.0)"
 }
+
+test "the keyboard can tip any one can either way, gently or far enough to call" {
+  set_time_limit(2m)
+  number = each(1..=6)
+  (key, sign) = if number % 2 == 0 { ("right", 1) } else { ("left", -1) }
+  tab = open_tab("/")
+  tab.set_frame_rate(10)
+  tab.focus(css("#spot-{number} .mount"))
+  for (presses, angle, calls) in [(10, 100, 0), (6, 160, 1)] {
+    for _ in 0..presses { tab.press(key) }
+    wait(800ms)
+    expect tab.attribute(css("#spot-{number} .turning"), "transform") == "rotate({sign * angle}.0)"
+    expect tab.count(css("#spot-{number} .sounding")) == calls
+  }
+
+  expect tab.count(css(`.turning[transform="rotate(0.0)"]`)) == 5
+  expect tab.count(css("#spot-{number}.chosen")) == 1
+}
