@@ -61,6 +61,7 @@ view Masthead() {
 view KeyHints() {
   <p class="key-hints">
     <span><kbd>"1"</kbd>" to "<kbd>"6"</kbd>" flip"</span>
+    <span><kbd>"Tab"</kbd>" to a can, "<kbd>"←"</kbd>" "<kbd>"→"</kbd>" tip"</span>
     <span><kbd>"S"</kbd>" shake"</span>
     <span><kbd>"R"</kbd>" roll"</span>
     <span><kbd>"T"</kbd>" turn over"</span>

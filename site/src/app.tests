@@ -229,6 +229,7 @@ test "the arrow keys tip the can that has the focus" {
   tab = open_tab("/")
   tab.set_frame_rate(10)
   for _ in 0..3 { tab.press_in("Flip Dolly", "right") }
+  tab.press("alt+right")
   wait(2s)
   expect tab.attribute(css("#spot-2 .turning"), "transform") == "rotate(30.0)"
 }
@@ -242,9 +243,10 @@ test "the keyboard can tip any one can either way, gently or far enough to call"
   tab.focus(css("#spot-{number} .mount"))
   for (presses, angle, calls) in [(10, 100, 0), (6, 160, 1)] {
     for _ in 0..presses { tab.press(key) }
-    wait(800ms)
-    expect tab.attribute(css("#spot-{number} .turning"), "transform") == "rotate({sign * angle}.0)"
+    wait(600ms)
     expect tab.count(css("#spot-{number} .sounding")) == calls
+    wait(600ms)
+    expect tab.attribute(css("#spot-{number} .turning"), "transform") == "rotate({sign * angle}.0)"
   }
 
   expect tab.count(css(`.turning[transform="rotate(0.0)"]`)) == 5

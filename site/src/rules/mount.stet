@@ -47,6 +47,8 @@ pub fn Mount.set_at(edit self, angle: F64) {
   @turn_to(angle + 360.0 * ((@turn.value - angle) / 360.0).round())
 }
 
+pub fn Mount.tip(edit self, degrees: F64) { @turn_to(@turn.target + degrees) }
+
 pub fn Mount.shake(edit self) {
   if @move is :rolling(speed) { @finish_roll(speed) }
   @move = :shaking(shake_ticks)

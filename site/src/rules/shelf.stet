@@ -34,6 +34,7 @@ pub fn Shelf.is_at_rest(self) -> Bool {
 }
 
 pub fn Shelf.flip(edit self, spot: Spot) { @cans[spot].flip(@tilt.target) }
+pub fn Shelf.tip(edit self, spot: Spot, degrees: F64) { @cans[spot].mount.tip(degrees) }
 pub fn Shelf.shake(edit self, spot: Spot) { @cans[spot].mount.shake() }
 pub fn Shelf.roll(edit self, spot: Spot) { @cans[spot].mount.roll() }
 pub fn Shelf.grab(edit self, spot: Spot) { @cans[spot].mount.grab() }

@@ -18,6 +18,8 @@ const commands: List<Command<Order>> = [
   Command { id: :turn_over, label: "Turn the shelf over", keys: "t" },
 ]
 
+const degrees_per_arrow = 10.0
+
 var listener = Listener()
 
 pub fn press(event: KeyEvent) {
@@ -30,4 +32,19 @@ pub fn press(event: KeyEvent) {
     :roll => play.roll(herd.chosen_spot)
     :turn_over => play.turn_over()
   }
+}
+
+// The keys of a can that has the focus. Only the arrows repeat.
+pub fn press_on_can(spot: Spot, event: KeyEvent) {
+  // With these held, an arrow is the browser's Back or Forward.
+  if event.alt or event.meta { return }
+
+  match event.key {
+    "Enter" | " " => if not event.repeat { play.flip(spot) }
+    "ArrowLeft" => play.tip(spot, -degrees_per_arrow)
+    "ArrowRight" => play.tip(spot, degrees_per_arrow)
+    else => return
+  }
+
+  event.prevent_default()
 }

@@ -55,6 +55,11 @@ pub fn introduce(can: Design) {
   flip(herd.chosen_spot)
 }
 
+pub fn tip(spot: Spot, degrees: F64) {
+  herd.choose(spot)
+  @toy.tip(spot, degrees)
+}
+
 pub fn shake(spot: Spot) { @toy.shake(spot) }
 pub fn roll(spot: Spot) { @toy.roll(spot) }
 

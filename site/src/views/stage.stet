@@ -2,6 +2,7 @@
 import ../rules/shelf { Spot, can_count }
 import ../state/hands
 import ../state/herd
+import ../state/keys
 import ../state/play
 import ./bubble { Bubble }
 import ./cutaway { Cutaway }
@@ -103,8 +104,7 @@ view Cubby(spot: Spot) {
       on.pointerdown={hands.press_can(spot, event)}
       on.pointermove={}
       on.click={hands.click_can(spot, event)}
-      on.keydown.enter={if not event.repeat { play.flip(spot) }}
-      on.keydown.space.prevent={if not event.repeat { play.flip(spot) }}
+      on.keydown={keys.press_on_can(spot, event)}
     >
       <circle class="turntable" r="119"/>
       <g class="turning" transform="rotate({@angle.to_fixed(1)})">
