@@ -116,6 +116,14 @@ pub fn Choir.hear(edit self, tones: [Tone?]) {
     }
   }
 
+  // No voice jumps in volume, or has its fade called off.
+  claim every at, singer in @singers {
+    was = old @singers[at]
+    if was.volume() > 0 {
+      singer.volume() == was.volume() and (singer.is_fading() or not was.is_fading())
+    }
+  }
+
   for at, tone in tones { @singers[at].hear(tone) }
 }
 
