@@ -149,6 +149,7 @@ test "a touch that's canceled, or a press that's left behind, flips nothing" {
   tab.pointer_down()
   tab.hide()
   tab.show()
+  tab.pointer_up()
   wait(2s)
   expect dollys_angle(tab) == "rotate(0.0)"
 }

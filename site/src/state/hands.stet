@@ -29,7 +29,7 @@ fn Grip.spot(self) -> Spot? {
 var grips = Map<Int, Grip>()
 pub live is_sliding = @grips.any((_, grip) => grip is :sliding)
 
-// When a pointer last came off a can, in milliseconds.
+// When a pointer was last lifted, in milliseconds.
 var lifted_at: F64? = none
 
 // A can goes with the first finger that's on it.
@@ -89,9 +89,8 @@ fn bearing_of(event: PointerEvent) -> F64? {
 
 // A tap can't wait for its click, since a browser sends none while several fingers are down.
 pub fn lift(event: PointerEvent) {
-  grip = copy @grips.get(event.id) else return
-  if grip.spot() is not none { @lifted_at = event.time_stamp }
-  if grip is :pressing(spot, _, _) { play.flip(spot) }
+  @lifted_at = event.time_stamp
+  if @grips.get(event.id) is some(:pressing(spot, _, _)) { play.flip(spot) }
   let_go(event.id)
 }
 
