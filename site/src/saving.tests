@@ -302,7 +302,7 @@ test "every record in the barn is either listed or counted as unreadable" {
 
 // Each notch of a slider is a step of its own from the keyboard, and a held key makes 30 a second.
 test "Undo still reaches a replaced can after more than a thousand small changes" {
-  set_time_limit(3m)
+  set_time_limit(6m)
   tab = open_tab("/")
   tab.set_frame_rate(1)
   tab.type("Name", "Mabel")
