@@ -153,3 +153,34 @@ test "a shelf at rest has nothing left to do" {
     expect not was_at_rest or toy == before
   }
 }
+
+test "turning over from the shelf's side gives a call, after it has been upside down" {
+  var toy = Shelf()
+  for tilt in [180.0, 90.0] {
+    toy.tilt_to(tilt)
+    _ = calls(edit toy, 7)
+  }
+
+  expect toy.is_at_rest()
+  toy.turn_over()
+  expect calls(edit toy, 7) == [1, 1, 1, 1, 1, 1]
+}
+
+// At 95°, the weights are still creeping after 5 seconds, and have all landed after 2 minutes.
+test "turning over from just past the shelf's side gives a call" {
+  var toy = Shelf()
+  toy.tilt_to(each(91.0, 95.0))
+  _ = calls(edit toy, each(5, 120))
+  toy.turn_over()
+  expect calls(edit toy, 7) == [1, 1, 1, 1, 1, 1]
+}
+
+test "turning over gives a call from a can that's tipped further than the shelf" {
+  var toy = Shelf()
+  toy.tilt_to(60.0)
+  toy.tip(0, 60.0)
+  _ = calls(edit toy, 12)
+  expect toy.is_at_rest()
+  toy.turn_over()
+  expect calls(edit toy, 7) == [1, 1, 1, 1, 1, 1]
+}
