@@ -1,5 +1,5 @@
 // One can in motion. Its parts are passed in at each tick, since they can be changed as it plays.
-import ./mount { Mount }
+import ./mount { Mount, points_same_way }
 import ./parts { Parts }
 import ./speech { Speech }
 import ./voice { Tone, tone_of }
@@ -24,6 +24,15 @@ pub fn Can.is_at_rest(self) -> Bool {
 }
 
 pub fn Can.flip(edit self, tilt: F64) { @mount.flip(tilt, @works.place > travel / 2) }
+
+// The can is on its way to stand with the end that its weight was nearer to on top. One that has
+// spun round millions of times is left out, since its angle is too rough.
+pub spec fn raises_weight(was: Can, now: Can, tilt: F64) -> Bool {
+  if was.mount.turn.value.abs() <= 1e9 {
+    (if was.works.place > travel / 2 { points_same_way(now.mount.turn.target, 0.0 - tilt) })
+      and (if was.works.place < travel / 2 { points_same_way(now.mount.turn.target, 180.0 - tilt) })
+  }
+}
 
 pub fn Can.tick(edit self, parts: Parts, tilt: F64) {
   claim (@tone is not none) == (@works.flow(parts) >= parts.starting_flow())

@@ -47,6 +47,11 @@ pub fn Mount.set_at(edit self, angle: F64) {
   @turn_to(angle + 360.0 * ((@turn.value - angle) / 360.0).round())
 }
 
+// The angles are a whole number of turns apart, to within a thousandth of a degree.
+pub spec fn points_same_way(one: F64, other: F64) -> Bool {
+  (one - other - 360.0 * ((one - other) / 360.0).round()).abs() < 1e-3
+}
+
 pub fn Mount.tip(edit self, degrees: F64) { @turn_to(@turn.target + degrees) }
 
 pub fn Mount.shake(edit self) {

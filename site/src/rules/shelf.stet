@@ -1,6 +1,6 @@
 // The whole shelf in motion. It hangs on a pivot, and turns half a circle each way.
 import math { tau }
-import ./can { Can }
+import ./can { Can, raises_weight }
 import ./parts { Parts }
 import ./spring { Spring }
 import ./voice { Tone, tone_of }
@@ -53,6 +53,11 @@ pub fn Shelf.tilt_to(edit self, degrees: F64) {
 
 // Cans that are lying down are stood on end first, or turning over would leave them level.
 pub fn Shelf.turn_over(edit self) {
+  claim @tilt.target == 0.0 or @tilt.target == 180.0
+  claim if old @is_at_rest() {
+    every spot in 0..can_count { raises_weight(old @cans[spot], @cans[spot], @tilt.target) }
+  }
+
   @tilt_to(if @tilt.target.abs() > 90.0 { 0.0 } else { 180.0 })
   for edit it in @cans {
     it.mount.set_at(180.0 * (it.mount.turn.target / 180.0).round())

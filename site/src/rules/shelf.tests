@@ -184,3 +184,52 @@ test "turning over gives a call from a can that's tipped further than the shelf"
   toy.turn_over()
   expect calls(edit toy, 7) == [1, 1, 1, 1, 1, 1]
 }
+
+type Degrees = Int where -180 <= it <= 180
+
+// Each step tilts the shelf and tips every can, and may be cut short with the weights on their way.
+test "however it was left, turning over drops each weight to its farther end, with a call" (
+  steps: List<(Degrees, [Degrees; can_count], u8)>,
+) {
+  var toy = Shelf()
+  for (tilt, tips, frames) in steps {
+    toy.tilt_to(F64(tilt))
+    for spot, degrees in tips { toy.tip(spot, F64(degrees)) }
+    for _ in 0..frames { _ = toy.advance(herd, 2) }
+  }
+
+  _ = calls(edit toy, 7)
+  starts = toy.cans.map(it => it.works.place)
+  toy.turn_over()
+  expect calls(edit toy, 7).all(count => count >= 1)
+  expect toy.is_at_rest() and (toy.tilt.value == 0.0 or toy.tilt.value == 180.0)
+  for spot, one in toy.cans {
+    expect (one.works.place - starts[spot]).abs() >= works.travel / 2
+    facing = (one.mount.turn.value + toy.tilt.value).floor_mod(360.0)
+    expect (facing, one.works.place) == (0.0, 0)
+      or (facing, one.works.place) == (180.0, works.travel)
+  }
+}
+
+// A can that's tipped and then flipped can miss its end by a rounding.
+test "cans that stand on end go over with the shelf, even in the middle of a call" (
+  steps: List<(Spot?, Degrees, u8)>,
+) {
+  var toy = Shelf()
+  toy.tilt_to(each(0.0, 180.0, -180.0))
+  for (flipped, tip, frames) in steps {
+    if flipped is some(spot) {
+      toy.tip(spot, F64(tip) * 1.3)
+      toy.flip(spot)
+      _ = calls(edit toy, 1)
+    }
+
+    for _ in 0..frames { _ = toy.advance(herd, 6) }
+    before = copy toy
+    toy.turn_over()
+    expect toy.tilt.target == 180.0 - before.tilt.target.abs()
+    for spot, one in toy.cans {
+      expect one.mount.turn.target == before.cans[spot].mount.turn.target.round()
+    }
+  }
+}
