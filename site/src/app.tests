@@ -252,3 +252,60 @@ test "the keyboard can tip any one can either way, gently or far enough to call"
   expect tab.count(css(`.turning[transform="rotate(0.0)"]`)) == 5
   expect tab.count(css("#spot-{number}.chosen")) == 1
 }
+
+// Presses Turn over, counts the cans that then call together, and waits for them to finish.
+fn calls_on_turning_over(tab: BrowserTab) -> Int {
+  tab.click("Turn over")
+  wait(900ms)
+  calling = tab.count(css(".sounding"))
+  wait(4s)
+  calling
+}
+
+// How far each can is from upright, as it's drawn.
+fn facings(tab: BrowserTab) -> List<F64> {
+  tilt = tab.value("Tilt").to_float() else panic("Tilt has no number")
+  pose(tab)[..6].map(drawn => {
+    turn = drawn.replace("rotate(", "").replace(")", "").to_float() else panic("no angle is drawn")
+    (turn + tilt).floor_mod(360.0)
+  })
+}
+
+test "Turn over calls from the shelf's side, or from just past it" {
+  tab = open_tab("/")
+  tab.set_frame_rate(10)
+  for tilt in each("180 90", "91", "95").split(' ') {
+    tab.type("Tilt", tilt)
+    wait(5s)
+  }
+
+  expect calls_on_turning_over(tab) == 6
+}
+
+test "Turn over calls from a can that's tipped further than the shelf, and stands it on end" {
+  tab = open_tab("/")
+  tab.set_frame_rate(10)
+  tab.type("Tilt", "60")
+  for _ in 0..6 { tab.press_in("Flip Buttercup", "right") }
+  wait(10s)
+  expect calls_on_turning_over(tab) == 6 and tab.value("Tilt") == "180"
+  expect facings(tab) == [0.0, 180.0, 180.0, 180.0, 180.0, 180.0]
+}
+
+test "Turn over calls there and back, and leaves every can upright" {
+  tab = open_tab("/")
+  tab.set_frame_rate(10)
+  at_first = pose(tab)
+  expect calls_on_turning_over(tab) == 6 and tab.value("Tilt") == "180"
+  expect calls_on_turning_over(tab) == 6 and tab.value("Tilt") == "0"
+  expect pose(tab) == at_first and facings(tab) == [0.0, 0.0, 0.0, 0.0, 0.0, 0.0]
+}
+
+test "a can with too little air is turned over in silence" {
+  tab = open_tab("/")
+  tab.set_frame_rate(10)
+  tab.type("Weight", "20")
+  tab.type("Tilt", "91")
+  wait(5s)
+  expect calls_on_turning_over(tab) == 5 and facings(tab)[0] == 180.0
+}

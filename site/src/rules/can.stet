@@ -2,6 +2,7 @@
 import ./mount { Mount, points_same_way }
 import ./parts { Parts }
 import ./speech { Speech }
+import ./spring { Spring }
 import ./voice { Tone, tone_of }
 import ./works { Works, travel }
 
@@ -23,7 +24,7 @@ pub fn Can.is_at_rest(self) -> Bool {
   @mount.is_at_rest() and @works.speed == 0 and @speech.is_empty()
 }
 
-pub fn Can.flip(edit self, tilt: F64) { @mount.flip(tilt, @works.place > travel / 2) }
+pub fn Can.flip(edit self, tilt: F64) { @mount.flip(tilt, @is_weight_near_lid()) }
 
 // The can is on its way to stand with the end that its weight was nearer to on top. One that has
 // spun round millions of times is left out, since its angle is too rough.
@@ -33,6 +34,17 @@ pub spec fn raises_weight(was: Can, now: Can, tilt: F64) -> Bool {
       and (if was.works.place < travel / 2 { points_same_way(now.mount.turn.target, 180.0 - tilt) })
   }
 }
+
+pub fn Can.raise_weight(edit self, tilt: Spring) {
+  claim if tilt.target.abs() <= 180.0 { raises_weight(old self, self, tilt.target) }
+
+  facing = if @is_weight_near_lid() { 0.0 } else { 180.0 }
+
+  // Turning against the shelf's swing keeps the can from spinning, which would break up its call.
+  @mount.set_at(facing - tilt.target, lean: if tilt.target > tilt.value { -90.0 } else { 90.0 })
+}
+
+fn Can.is_weight_near_lid(self) -> Bool { @works.place > travel / 2 }
 
 pub fn Can.tick(edit self, parts: Parts, tilt: F64) {
   claim (@tone is not none) == (@works.flow(parts) >= parts.starting_flow())

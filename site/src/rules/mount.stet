@@ -42,14 +42,33 @@ pub fn Mount.flip(edit self, tilt: F64, is_weight_near_lid: Bool) {
   @turn_to(@turn.target + (goal - facing).floor_mod(360.0))
 }
 
-// Turns the can to this angle on the shelf, by the shorter way round.
-pub fn Mount.set_at(edit self, angle: F64) {
-  @turn_to(angle + 360.0 * ((@turn.value - angle) / 360.0).round())
+// Turns the can to this angle on the shelf, by the shorter way round, or by the turn that's nearest
+// to `lean` degrees.
+pub fn Mount.set_at(edit self, angle: F64, lean: F64 = 0.0) {
+  claim if old @turn.value.abs() <= 1e9 and angle.abs() <= 360.0 and lean.abs() <= 180.0 {
+    points_same_way(@turn.target, angle)
+  }
+
+  turns = (@turn.value + lean - angle) / 360.0
+  if turns.abs() <= 1e7 and angle.abs() <= 360.0 {
+    proof whole_turns_change_nothing(angle, turns)
+  }
+
+  @turn_to(angle + 360.0 * turns.round())
 }
 
 // The angles are a whole number of turns apart, to within a thousandth of a degree.
 pub spec fn points_same_way(one: F64, other: F64) -> Bool {
   (one - other - 360.0 * ((one - other) / 360.0).round()).abs() < 1e-3
+}
+
+proof fn whole_turns_change_nothing(angle: F64, turns: F64) {
+  require turns.abs() <= 1e7, angle.abs() <= 360.0
+  claim points_same_way(angle + 360.0 * turns.round(), angle)
+
+  measured = (angle + 360.0 * turns.round() - angle) / 360.0
+  prove (measured - turns.round()).abs() <= 1e-6
+  prove measured.round() == turns.round()
 }
 
 pub fn Mount.tip(edit self, degrees: F64) { @turn_to(@turn.target + degrees) }

@@ -51,18 +51,29 @@ pub fn Shelf.tilt_to(edit self, degrees: F64) {
   @tilt.target = degrees.clamp(-180.0, 180.0)
 }
 
-// Cans that are lying down are stood on end first, or turning over would leave them level.
+// The shelf goes to its top or its base, and each can turns as it must to give its weight a fall.
 pub fn Shelf.turn_over(edit self) {
   claim @tilt.target == 0.0 or @tilt.target == 180.0
   claim if old @is_at_rest() {
     every spot in 0..can_count { raises_weight(old @cans[spot], @cans[spot], @tilt.target) }
   }
 
+  // In the middle of a call, cans that stand on end just go over with a shelf that does too.
+  carries_cans = is_on_end(@tilt.target) and not @is_at_rest()
   @tilt_to(if @tilt.target.abs() > 90.0 { 0.0 } else { 180.0 })
   for edit it in @cans {
-    it.mount.set_at(180.0 * (it.mount.turn.target / 180.0).round())
+    if carries_cans and is_on_end(it.mount.turn.target) {
+      it.mount.set_at(nearest_end(it.mount.turn.target))
+    } else {
+      it.raise_weight(@tilt)
+    }
   }
 }
+
+fn nearest_end(angle: F64) -> F64 { 180.0 * (angle / 180.0).round() }
+
+// Angles are shown to the nearest degree, and a flip can miss its end by a rounding.
+fn is_on_end(angle: F64) -> Bool { (angle - nearest_end(angle)).abs() < 0.5 }
 
 pub fn Shelf.tidy(edit self) {
   @tilt_to(0.0)
