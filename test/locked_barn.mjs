@@ -1,8 +1,9 @@
 #!/usr/bin/env node
 // Opens the built page in a browser that refuses to read the barn, which a page test can't set up.
 import assert from "node:assert/strict"
-import { setTimeout as sleep } from "node:timers/promises"
-import { withTab } from "./support/chromium.mjs"
+import { evaluate, until, withTab } from "./support/chromium.mjs"
+
+const gift = { name: "Gift", parts: { weight: 60, leak: 30, reed: 9, opening: "oval" } }
 
 // This runs in the page.
 function refuseDatabases() {
@@ -14,15 +15,20 @@ function refuseDatabases() {
 await withTab(process.env.SITE, async (command, address) => {
   await command("Page.enable")
   await command("Page.addScriptToEvaluateOnNewDocument", { source: `(${refuseDatabases})()` })
-  await command("Page.navigate", { url: address })
+  await command("Page.navigate", { url: `${address}?can=${encodeURIComponent(JSON.stringify(gift))}` })
 
-  const expression = "document.querySelector('.barn hgroup small')?.textContent"
-  const deadline = Date.now() + 40_000
-  let note
-  while (!note && Date.now() < deadline) {
-    await sleep(30)
-    note = (await command("Runtime.evaluate", { expression })).result.value
-  }
+  const textOf = selector => until(command, `document.querySelector('${selector}')?.textContent`)
+  assert.equal(
+    await textOf(".barn hgroup small"),
+    "This browser wouldn't open the barn, so saved cans may be missing.",
+  )
+  assert.equal(
+    await textOf(".delivery small + p"),
+    "This browser wouldn't open the barn, so Buttercup may not be kept.",
+  )
 
-  assert.equal(note, "This browser wouldn't open the barn, so saved cans may be missing.")
+  await evaluate(command, "document.querySelector('.delivery .primary').click()")
+  assert.match(await textOf("[data-kind=error]"), /^Buttercup couldn't be kept/)
+  assert.equal(await textOf(".name-plate"), "Gift")
+  assert.equal(await evaluate(command, "document.querySelectorAll('.stall, [data-kind=success]').length"), 0)
 })

@@ -1,9 +1,14 @@
 // What becomes of a can when another takes its place.
+import random
+import sim { always }
 import test_tabs { BrowserTab, css, open_tab, wait }
 import ./helpers { NoAudio }
 import ./state/speaker
 
 with test_tabs, speaker.AudioDevice = NoAudio {}
+
+const buttercup = "Buttercup: 120 g, 10% leak, 32 mm reed, “oo”"
+const buttercup_lost = "Buttercup couldn't be kept, but Undo brings it back."
 
 fn link_to(name: Str, weight: Int, leak: Int, reed: Int, opening: Str) -> Text {
   parts = "\{\"weight\":{weight},\"leak\":{leak},\"reed\":{reed},\"opening\":\"{opening}\"}"
@@ -23,6 +28,7 @@ test "a can that makes way for a present is in the barn after a reload" {
   tab = open_tab("/")
   tab.type("Weight", "77")
   tab.visit(link_to_gift())
+  expect tab.is_visible("Buttercup will go to the barn.")
   tab.click("No thanks")
   expect in_barn(tab).is_empty()
   tab.visit(link_to_gift())
@@ -39,15 +45,173 @@ fn on_bench(tab: BrowserTab) -> Text {
   "{tab.value("Name")}: {weight}, {leak} leak, {reed} reed, “{vowel}”"
 }
 
-type Step = surprise | link | pick(u8) | choose(Bool) | weigh(Bool) | save | remove | undo | reload
+// What the toasts say about cans, which leaves out the one about there being no sound.
+fn news(tab: BrowserTab) -> List<Text> {
+  wait(100ms)
+  tab.texts(css(`.toast:not([data-kind="warning"])`)).map(it => it.replace(" ×", ""))
+}
+
+test "a surprise is let go, unless it has been changed or the page has been reloaded" {
+  tab = open_tab("/")
+  for _ in 0..5 { tab.click("Surprise me") }
+  expect in_barn(tab) == [buttercup] and news(tab) == ["Buttercup is in the barn."]
+  tab.type("Name", "Keeper")
+  keeper = on_bench(tab)
+  tab.click("Surprise me")
+  expect in_barn(tab) == [buttercup, keeper]
+  sixth = on_bench(tab)
+  tab.reload()
+  tab.click("Surprise me")
+  expect in_barn(tab).sorted() == [Text(buttercup), keeper, sixth].sorted()
+}
+
+test "a surprise that Undo has put back as it was made is still let go" {
+  tab = open_tab("/")
+  tab.click("Surprise me")
+  if each(true, false) { tab.click("Surprise me") } else { tab.type("Name", "Keeper") }
+  tab.click("Undo")
+  tab.click("Surprise me")
+  expect in_barn(tab) == [buttercup]
+}
+
+test "a surprise from another tab is kept like any other can" {
+  (tab, other) = (open_tab("/"), open_tab("/"))
+  other.click("Surprise me")
+  wait(100ms)
+  theirs = on_bench(tab)
+  tab.click("Put Buttercup on the shelf")
+  expect theirs != buttercup and in_barn(tab).has(theirs)
+}
+
+test "cans that trade places with the barn's are each kept once" {
+  tab = open_tab("/")
+  first_six = tab.texts(css(".name-plate"))
+  both: List<Text> = [
+    "Dolly: 130 g, 45% leak, 14 mm reed, “eh”",
+    "Zorp: 50 g, 20% leak, 6 mm reed, “ee”",
+  ]
+  tab.click("Work on Dolly")
+  tab.click("Save")
+  tab.click("Work on Zorp")
+  tab.click("Put Dolly on the shelf")
+  expect in_barn(tab) == both
+  tab.click("Put Zorp on the shelf")
+  expect in_barn(tab) == both and tab.texts(css(".name-plate")) == first_six
+}
+
+test "Undo leaves the barn alone" {
+  tab = open_tab("/")
+  tab.click("Surprise me")
+  tab.click("Undo")
+  expect on_bench(tab) == buttercup and in_barn(tab) == [buttercup]
+  tab.click("Surprise me")
+  expect in_barn(tab) == [buttercup]
+}
+
+test "a can's exact twin sends nothing to the barn, and its offer doesn't say that it will" {
+  tab = open_tab(link_to("Buttercup", 120, 10, 32, "round"))
+  expect tab.texts(css(".delivery p")) == ["Buttercup would like Buttercup’s place on your shelf."]
+  tab.click("Let it in")
+  expect in_barn(tab).is_empty() and news(tab).is_empty()
+}
+
+test "a can that the browser won't store is still replaced, and is never said to be in the barn" {
+  tab = open_tab("/")
+  tab.set_storage_full(true)
+  always(
+    () => tab.count(css(".stall")) == 0,
+    () => {
+      tab.click("Surprise me")
+      expect news(tab) == [buttercup_lost] and tab.value("Name") != "Buttercup"
+    },
+  )
+
+  tab.click("Undo")
+  expect on_bench(tab) == buttercup
+}
+
+test "what's said of a replaced can doesn't go by an earlier save that failed" {
+  tab = open_tab("/")
+  tab.click("Save")
+  tab.set_storage_full(true)
+  tab.click("Work on Dolly")
+  tab.click("Save")
+
+  // Buttercup needs no room, since she's there already.
+  for (name, is_full) in [("Buttercup", true), ("Zorp", false)] {
+    tab.set_storage_full(is_full)
+    tab.click("Work on {name}")
+    tab.click("Surprise me")
+  }
+
+  expect news(tab).sorted() == ["Buttercup is in the barn.", "Zorp is in the barn."]
+  tab.reload()
+  expect in_barn(tab).has(buttercup) and tab.is_visible("Put Zorp on the shelf")
+}
+
+test "a can that was saved under a random id gets no second copy" {
+  tab = open_tab("/")
+  saved = `{"name":"Buttercup","parts":{"weight":120,"leak":10,"reed":32,"opening":"round"}}`
+  tab.store_file("barn/0b1d7c52-6f0e-4c1a-9d35-2a8e5f4b7c90", saved.bytes)
+  tab.visit(link_to_gift())
+  tab.click("Let it in")
+  tab.reload()
+  expect in_barn(tab) == [buttercup]
+}
+
+test "a replaced can with an odd name comes back exactly" {
+  name = each("a/b/../c", `"Moo" \ 100%2F`, " Zoë 🐄 牛 ", "🐄".repeat(8)[..], "")
+  tab = open_tab("/")
+  tab.type("Name", name)
+  replaced = on_bench(tab)
+  tab.click("Surprise me")
+  tab.reload()
+  expect in_barn(tab).size == 1
+  tab.click(css(".stall"))
+  expect on_bench(tab) == replaced
+}
+
+test "two tabs that replace cans at once keep each of them, once" {
+  (first, second) = (open_tab("/"), open_tab("/"))
+  second.click("Work on Dolly")
+  first.click("Surprise me")
+  second.click("Surprise me")
+  wait(200ms)
+  for tab in [first, second] { expect tab.texts(css(".stall b")) == ["Buttercup", "Dolly"] }
+}
+
+test "a tab that missed a change to the shelf keeps the can as it was changed" {
+  tab = open_tab("/")
+  tab.type("Weight", "77")
+  shelf = tab.stored(:local, "shelf") else panic("the shelf wasn't saved")
+  tab.store(:local, "shelf", shelf.replace("Buttercup", "Mabel"), is_heard: false)
+  tab.click("Surprise me")
+  expect in_barn(tab) == ["Mabel: 77 g, 10% leak, 32 mm reed, “oo”"]
+  tab.click("Undo")
+  expect tab.value("Name") == "Mabel"
+}
+
+test "changes that the shelf had no room to save still go to the barn with their can" {
+  tab = open_tab("/")
+  tab.type("Weight", "77")
+  tab.set_storage_full(true)
+  tab.type("Name", "Mabel")
+  tab.set_storage_full(false)
+  tab.click("Surprise me")
+  expect in_barn(tab) == ["Mabel: 77 g, 10% leak, 32 mm reed, “oo”"]
+}
+
+type Step = surprise | link | pick | choose | weigh | save | remove | undo | reload
 
 // `kept` and `surprises` follow the ticket's words, from nothing but what the workbench shows.
-test "the barn holds each can that was saved or replaced, once, and no others" (steps: [Step; 12]) {
+test "the barn holds each can that was saved or replaced, once, and no others" {
   set_time_limit(5m)
+  var dice = random.new(each(0..4))
   tab = open_tab("/")
   tab.set_frame_rate(1)
   var kept = Set<Text>(), surprises = Set<Text>()
-  for step in steps {
+  for _ in 0..40 {
+    step = Step.all[dice.below(Step.all.size)]
     if step is :link { tab.visit(link_to_gift()) }
     if step is :reload { tab.reload() }
     if step is :link | :reload { surprises.clear() }
@@ -56,10 +220,10 @@ test "the barn holds each can that was saved or replaced, once, and no others" (
     match step {
       :surprise => tab.click("Surprise me")
       :link => tab.click("Let it in")
-      :pick(at) if not stalls.is_empty() =>
-        tab.click(css(".barn li:nth-child({Int(at) % stalls.size + 1}) .stall"))
-      :choose(is_first) => tab.click(css("#spot-{if is_first { 1 } else { 2 }} .name-plate"))
-      :weigh(is_light) => tab.type("Weight", if is_light { "60" } else { "120" })
+      :pick if not stalls.is_empty() =>
+        tab.click(css(".barn li:nth-child({dice.between(1, stalls.size)}) .stall"))
+      :choose => tab.click(css("#spot-{dice.between(1, 2)} .name-plate"))
+      :weigh => tab.type("Weight", "{60 * dice.between(1, 2)}")
       :save => {
         tab.click(if tab.is_visible("Saved") { "Saved" } else { "Save" })
         kept.add(before)
@@ -72,7 +236,7 @@ test "the barn holds each can that was saved or replaced, once, and no others" (
       else => {}
     }
 
-    is_replaced = step is :surprise | :link | :pick(_) and on_bench(tab) != before
+    is_replaced = step is :surprise | :link | :pick and on_bench(tab) != before
     if is_replaced and not surprises.has(before) { kept.add(before) }
     if step is :surprise { surprises.add(on_bench(tab)) }
   }

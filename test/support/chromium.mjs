@@ -5,6 +5,7 @@ import { mkdtemp, readFile, rm } from "node:fs/promises"
 import { createServer } from "node:http"
 import { tmpdir } from "node:os"
 import { extname, join } from "node:path"
+import { setTimeout as sleep } from "node:timers/promises"
 
 const types = { ".html": "text/html", ".js": "text/javascript", ".css": "text/css" }
 
@@ -33,6 +34,22 @@ function connect(browser) {
     waiting.set(id, ({ result, error }) => error ? reject(new Error(error.message)) : resolve(result))
     browser.stdio[3].write(JSON.stringify({ id, method, params, sessionId }) + "\0")
   })
+}
+
+export async function evaluate(command, expression) {
+  const answer = await command("Runtime.evaluate", { expression, awaitPromise: true, returnByValue: true })
+  return answer.result.value
+}
+
+// Waits for an expression to be truthy in the page, and returns its value.
+export async function until(command, expression) {
+  const deadline = Date.now() + 40_000
+  while (Date.now() < deadline) {
+    const value = await evaluate(command, expression)
+    if (value) return value
+    await sleep(30)
+  }
+  throw new Error(`Never true: ${expression}`)
 }
 
 // Calls `steps` with a function that commands a blank tab, and with the site's address.

@@ -5,6 +5,7 @@ import extra/undo
 import ../rules/design { Design, Name, first_herd }
 import ../rules/parts { Parts }
 import ../rules/shelf { Spot, can_count }
+import ./barn
 import ./hands
 
 data Lineup { designs: List<Design> } where designs.size == can_count
@@ -17,6 +18,9 @@ var history = undo.History<Placed>.new(max_steps: Size.largest())
 
 // The many changes of one slide, or of one burst of typing, are undone together.
 var is_mid_edit = false
+
+// What Surprise me has made since the page was loaded. These would only fill the barn.
+var surprises = Set<Design>()
 
 live lineup =
   storage.slot("shelf", Lineup { designs: first_herd }, on.outside_change: forget_history())
@@ -37,7 +41,17 @@ pub fn rename(name: Name) { alter(Design { ..@chosen, name }) }
 pub fn refit(parts: Parts) { alter(Design { ..@chosen, parts }) }
 pub fn finish_edit() { @is_mid_edit = false }
 
+pub fn note_surprise(can: Design) { @surprises.add(can) }
+
+// Whether the chosen can would go to the barn, if this one took its place.
+pub fn sends_to_barn(newcomer: Design) -> Bool {
+  newcomer != @chosen and not @surprises.has(@chosen)
+}
+
 pub fn swap_in(can: Design) {
+  // Another tab may have changed the chosen can, without this one having heard yet.
+  @lineup.read_again()
+  if sends_to_barn(can) { barn.take_in(@chosen) }
   finish_edit()
   alter(can)
   finish_edit()

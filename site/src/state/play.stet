@@ -2,6 +2,7 @@
 import ../rules/design { Design }
 import ../rules/shelf { Shelf, Spot, can_count, longest_frame_ticks }
 import ../rules/spring { tick_seconds }
+import ../rules/stray
 import ../rules/voice { tone_of }
 import ./herd
 import ./speaker
@@ -53,6 +54,12 @@ pub fn flip(spot: Spot) {
 pub fn introduce(can: Design) {
   herd.swap_in(can)
   flip(herd.chosen_spot)
+}
+
+pub fn surprise() {
+  can = stray.from_seed(Random.below(1_000_000_000))
+  introduce(can)
+  herd.note_surprise(can)
 }
 
 pub fn tip(spot: Spot, degrees: F64) {

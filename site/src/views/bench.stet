@@ -2,7 +2,6 @@
 import icons { Icon }
 import ../rules/design { longest_name }
 import ../rules/parts { Opening, Parts }
-import ../rules/stray
 import ../state/barn
 import ../state/hands
 import ../state/herd
@@ -53,7 +52,7 @@ view Keeping() {
   live is_saved = barn.holds(herd.chosen)
 
   <div class="buttons">
-    <button on.click={play.introduce(stray.from_seed(Random.below(1_000_000_000)))}>
+    <button on.click={play.surprise()}>
       <Icon name={icons.dices}/>"Surprise me"
     </button>
     <button class.primary={not @is_saved} on.click={barn.save(herd.chosen)}>

@@ -1,6 +1,7 @@
 // Greets a can that has come in a link. Nothing on the shelf changes until it's let in.
 import widgets/dialog { Dialog }
 import ../rules/design { Design }
+import ../state/barn
 import ../state/herd
 import ../state/links
 import ../state/play
@@ -30,6 +31,13 @@ view Offer(can: Design) {
   <Portrait parts={can.parts}/>
   <p><b>{can.title()}</b>" would like {herd.chosen.title()}’s place on your shelf."</p>
   <small>{can.parts.summary()}</small>
+  if herd.sends_to_barn(can) {
+    if barn.is_unavailable {
+      <p>"This browser wouldn't open the barn, so {herd.chosen.title()} may not be kept."</p>
+    } else {
+      <p>"{herd.chosen.title()} will go to the barn."</p>
+    }
+  }
   <div class="buttons">
     <button on.click={links.dismiss_delivery()}>"No thanks"</button>
     <button class="primary" autofocus on.click={accept()}>"Let it in"</button>
