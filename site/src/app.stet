@@ -1,6 +1,6 @@
 import icons { Icon }
 import widgets/toasts
-import ./rules/shelf { Shelf }
+import ./rules/deck { Deck }
 import ./state/hands
 import ./state/keys
 import ./state/play
@@ -12,7 +12,7 @@ import ./views/stage { Stage }
 import ./views/stalls { Barn }
 
 // No handler can go around the claims of `play.advance`, to move a weight or to sound a tone.
-claim never uses Shelf.advance except [play.advance]
+claim never uses Deck.advance except [play.advance]
 claim never uses speaker.send except [play.advance]
 
 with speaker.AudioDevice = speaker.WebAudio {}

@@ -3,7 +3,7 @@ import math { tau }
 import ./can { Can, raises_weight }
 import ./parts { Parts }
 import ./spring { Spring }
-import ./voice { Tone, tone_of }
+import ./voice { tone_of }
 
 pub const can_count = 6
 pub type Spot = Int where 0 <= it < can_count
@@ -22,10 +22,8 @@ pub type Shelf {
   pub readonly cans: List<Can> = List.filled(can_count, Can()),
   pub readonly tilt: Spring = Spring {},
   routine: Routine = :idle,
-  // Which cans had a tone in the last frame.
-  was_heard: List<Bool> = List.filled(can_count, false),
 }
-  claim @cans.size == can_count and @was_heard.size == can_count
+  claim @cans.size == can_count
 
 pub fn Shelf.new() -> Shelf { Shelf {} }
 
@@ -92,64 +90,12 @@ pub fn Shelf.stampede(edit self) {
   @routine = :stampeding(0)
 }
 
-// Moves on by one frame, and returns what each can should sound like until the next. A can that was
-// being heard and has paused is silent for this one frame, so that no gap in a stutter is lost.
-pub fn Shelf.advance(edit self, herd: [Parts], ticks: Int) -> List<Tone?> {
-  require ticks > 0, herd.size == can_count
-  claim result.size == can_count
-
-  // A tone that's given out is the one for that can's own parts and motion.
-  claim every spot in 0..can_count {
-    result[spot] is none or identical(result[spot], tone_of(herd[spot], @cans[spot].works))
-  }
-
-  // There's a tone whenever a can has enough air, except in the one frame that marks a gap.
-  claim every spot in 0..can_count {
-    has_air = @cans[spot].works.flow(herd[spot]) >= herd[spot].starting_flow()
-    marks_gap = old @was_heard[spot] and @cans[spot].call_ticks < ticks
-    (result[spot] is not none) == (has_air and not marks_gap)
-  }
-
-  claim every spot in 0..can_count { @was_heard[spot] == (result[spot] is not none) }
-
-  // Two calls never run together: a can that's heard in two frames sounded at every tick between.
-  claim every spot in 0..can_count {
-    if old @was_heard[spot] and result[spot] is not none {
-      @cans[spot].call_ticks == old @cans[spot].call_ticks + ticks
-    }
-  }
-
-  // A still weight is silent, so no voice is left on when the page stops advancing a resting shelf.
-  claim every spot in 0..can_count { result[spot] is none or @cans[spot].works.speed != 0 }
-  claim if @is_at_rest() {
-    every tone in result { tone is none }
-  }
-
-  for done in 0..ticks {
-    invariant done == 0 or every spot in 0..can_count { is_in_tune(@cans[spot], herd[spot]) }
-    invariant every spot in 0..can_count {
-      @cans[spot].call_ticks < done or @cans[spot].call_ticks == old @cans[spot].call_ticks + done
-    }
-
-    @tick(herd)
-  }
-
-  tones = List.filled_by(can_count, spot => {
-    has_paused = @cans[spot].call_ticks < ticks
-    if @was_heard[spot] and has_paused { none } else { @cans[spot].tone }
-  })
-
-  @was_heard = tones.map(tone => tone is not none)
-  tones
-}
-
-spec fn is_in_tune(one: Can, parts: Parts) -> Bool {
+pub spec fn is_in_tune(one: Can, parts: Parts) -> Bool {
   identical(one.tone, tone_of(parts, one.works))
 }
 
-fn Shelf.tick(edit self, herd: [Parts]) {
+pub fn Shelf.tick(edit self, herd: [Parts]) {
   require herd.size == can_count
-  claim @was_heard == old @was_heard
   claim every spot in 0..can_count { is_in_tune(@cans[spot], herd[spot]) }
   claim every spot in 0..can_count {
     @cans[spot].call_ticks == 0 or @cans[spot].call_ticks == old @cans[spot].call_ticks + 1

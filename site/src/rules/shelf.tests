@@ -1,13 +1,24 @@
 import ./design { first_herd }
+import ./ear { Ear }
+import ./voice { Tone }
 import ./works
 
 const herd = first_herd.map(it => it.parts)
 
+fn pass(edit toy: Shelf, ticks: Int) {
+  for _ in 0..ticks { toy.tick(herd) }
+}
+
+fn frame(edit toy: Shelf, edit ear: Ear, ticks: Int) -> List<Tone?> {
+  pass(edit toy, ticks)
+  ear.listen(toy, ticks)
+}
+
 // Lets the shelf move, and counts the calls that the speaker would get from each can.
 fn calls(edit toy: Shelf, seconds: Int, ticks_a_frame: Int = 4) -> List<Int> {
-  var counts = List.filled(can_count, 0), was_silent = List.filled(can_count, true)
+  var counts = List.filled(can_count, 0), was_silent = List.filled(can_count, true), ear = Ear()
   for _ in 0..seconds * 250 / ticks_a_frame {
-    for spot, tone in toy.advance(herd, ticks_a_frame) {
+    for spot, tone in frame(edit toy, edit ear, ticks_a_frame) {
       if was_silent[spot] and tone is not none { counts[spot] += 1 }
       was_silent[spot] = tone is none
     }
@@ -121,12 +132,13 @@ fn nudge(edit toy: Shelf, how: Nudge) {
 
 test "uneven frames have the motion and gaps of single ticks" (steps: List<(Nudge, FrameTicks)>) {
   var toy = Shelf(), twin = Shelf(), was_silent = List.filled(can_count, true)
+  var ear = Ear(), twins_ear = Ear()
   for (how, ticks) in steps {
     nudge(edit toy, how)
     nudge(edit twin, how)
     for _ in 0..4 {
-      by_tick = List.filled_by(ticks, _ => twin.advance(herd, 1))
-      for spot, tone in toy.advance(herd, ticks) {
+      by_tick = List.filled_by(ticks, _ => frame(edit twin, edit twins_ear, 1))
+      for spot, tone in frame(edit toy, edit ear, ticks) {
         is_unbroken = by_tick.all(tones => tones[spot] is not none)
         expect tone == if is_unbroken or was_silent[spot] { by_tick[ticks - 1][spot] } else { none }
         was_silent[spot] = tone is none
@@ -149,7 +161,7 @@ test "a shelf at rest has nothing left to do" {
 
   for _ in 0..1000 {
     (was_at_rest, before) = (toy.is_at_rest(), copy toy)
-    _ = toy.advance(herd, 4)
+    pass(edit toy, 4)
     expect not was_at_rest or toy == before
   }
 }
@@ -195,7 +207,7 @@ test "however it was left, turning over drops each weight to its farther end, wi
   for (tilt, tips, frames) in steps {
     toy.tilt_to(F64(tilt))
     for spot, degrees in tips { toy.tip(spot, F64(degrees)) }
-    for _ in 0..frames { _ = toy.advance(herd, 2) }
+    for _ in 0..frames { pass(edit toy, 2) }
   }
 
   _ = calls(edit toy, 7)
@@ -224,7 +236,7 @@ test "cans that stand on end go over with the shelf, even in the middle of a cal
       _ = calls(edit toy, 1)
     }
 
-    for _ in 0..frames { _ = toy.advance(herd, 6) }
+    for _ in 0..frames { pass(edit toy, 6) }
     before = copy toy
     toy.turn_over()
     expect toy.tilt.target == 180.0 - before.tilt.target.abs()

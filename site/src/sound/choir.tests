@@ -1,5 +1,6 @@
 import math { tau }
 import ../rules/design { first_herd }
+import ../rules/ear { Ear }
 import ../rules/parts { Opening, Parts }
 import ../rules/shelf { Shelf }
 import ../rules/works { Pull, Works }
@@ -172,9 +173,10 @@ test "a reed that stops leaves no trace in its neighbor's call" {
 
 // What the first can is heard to do in the next few seconds, with a frame every so many ticks.
 fn perform(edit toy: Shelf, parts: Parts, seconds: Int, ticks_a_frame: Int) -> List<F64> {
-  var choir = Choir(1), samples = List<F64>()
+  var choir = Choir(1), ear = Ear(), samples = List<F64>()
   for _ in 0..seconds * 250 / ticks_a_frame {
-    choir.hear(toy.advance(List.filled(can_count, parts), ticks_a_frame)[..1])
+    for _ in 0..ticks_a_frame { toy.tick(List.filled(can_count, parts)) }
+    choir.hear(ear.listen(toy, ticks_a_frame)[..1])
     samples.append(channel(listen(edit choir, 4 * ticks_a_frame), :left))
   }
 

@@ -18,8 +18,6 @@ const commands: List<Command<Order>> = [
   Command { id: :turn_over, label: "Turn the shelf over", keys: "t" },
 ]
 
-const degrees_per_arrow = 10.0
-
 var listener = Listener()
 
 pub fn press(event: KeyEvent) {
@@ -41,8 +39,8 @@ pub fn press_on_can(spot: Spot, event: KeyEvent) {
 
   match event.key {
     "Enter" | " " => if not event.repeat { play.flip(spot) }
-    "ArrowLeft" => play.tip(spot, -degrees_per_arrow)
-    "ArrowRight" => play.tip(spot, degrees_per_arrow)
+    "ArrowLeft" => play.tip_left(spot)
+    "ArrowRight" => play.tip_right(spot)
     else => return
   }
 

@@ -1,13 +1,16 @@
 // The moving shelf, and the clock that drives it.
+import ../rules/deck { Deck }
 import ../rules/design { Design }
-import ../rules/shelf { Shelf, Spot, can_count, longest_frame_ticks }
+import ../rules/move { Move, reach_of, slant_of }
+import ../rules/shelf { Spot, can_count, longest_frame_ticks }
 import ../rules/spring { tick_seconds }
 import ../rules/stray
 import ../rules/voice { tone_of }
 import ./herd
 import ./speaker
 
-pub var toy = Shelf()
+var deck = Deck()
+pub live toy = @deck.shelf
 
 task keep_time {
   var last_frame = await Window.next_frame(), unspent = 0.0
@@ -25,30 +28,36 @@ task keep_time {
 
 fn advance(ticks: Int) {
   // A shelf that's in motion moves on by the time that has passed.
-  claim Shelf.advance.calls.size == if ticks > 0 and not old @toy.is_at_rest() { 1 } else { 0 }
-  claim before Shelf.advance(_, _, count) { count == ticks }
+  claim Deck.advance.calls.size
+    == if ticks > 0 and not old @deck.shelf.is_at_rest() { 1 } else { 0 }
+  claim before Deck.advance(_, _, count) { count == ticks }
 
   // Every frame's tones go to the speaker, even when they're all silent, and no others do.
-  claim after Shelf.advance returned tones { speaker.send(tones) called }
-  claim before speaker.send(sent) { last Shelf.advance returned tones and identical(sent, tones) }
+  claim after Deck.advance returned tones { speaker.send(tones) called }
+  claim before speaker.send(sent) { last Deck.advance returned tones and identical(sent, tones) }
 
   // Each is the tone for the parts and the motion that its can shows.
   claim before speaker.send(sent) {
     every spot in 0..can_count {
-      shown = tone_of((old herd.designs)[spot].parts, @toy.cans[spot].works)
+      shown = tone_of((old herd.designs)[spot].parts, @deck.shelf.cans[spot].works)
       sent[spot] is none or identical(sent[spot], shown)
     }
   }
 
-  if ticks <= 0 or @toy.is_at_rest() { return }
-  tones = @toy.advance(herd.designs.map(it => it.parts), ticks)
+  if ticks <= 0 or @deck.shelf.is_at_rest() { return }
+  tones = @deck.advance(herd.designs.map(it => it.parts), ticks)
   speaker.send(tones)
 }
 
-pub fn flip(spot: Spot) {
+fn make(move: Move) { @deck.make(move) }
+
+// A can that's handled goes on the workbench.
+fn handle(spot: Spot, move: Move) {
   herd.choose(spot)
-  @toy.flip(spot)
+  make(move)
 }
+
+pub fn flip(spot: Spot) { handle(spot, :flip(spot)) }
 
 // Puts a can in the chosen one's place, and has it say hello.
 pub fn introduce(can: Design) {
@@ -62,27 +71,23 @@ pub fn surprise() {
   herd.note_surprise(can)
 }
 
-pub fn tip(spot: Spot, degrees: F64) {
-  herd.choose(spot)
-  @toy.tip(spot, degrees)
+pub fn tip_left(spot: Spot) { handle(spot, :tip_left(spot)) }
+pub fn tip_right(spot: Spot) { handle(spot, :tip_right(spot)) }
+pub fn shake(spot: Spot) { make(:shake(spot)) }
+pub fn roll(spot: Spot) { make(:roll(spot)) }
+pub fn grab(spot: Spot) { handle(spot, :grab(spot)) }
+
+pub fn drag(spot: Spot, turned: F64, lifted: F64) {
+  make(:drag(spot, reach_of(turned), reach_of(lifted)))
 }
 
-pub fn shake(spot: Spot) { @toy.shake(spot) }
-pub fn roll(spot: Spot) { @toy.roll(spot) }
+pub fn release(spot: Spot) { make(:release(spot)) }
 
-pub fn grab(spot: Spot) {
-  herd.choose(spot)
-  @toy.grab(spot)
-}
-
-pub fn drag(spot: Spot, turned: F64, lifted: F64) { @toy.drag(spot, turned, lifted) }
-pub fn release(spot: Spot) { @toy.release(spot) }
-
-pub fn tilt_to(degrees: F64) { @toy.tilt_to(degrees) }
-pub fn turn_over() { @toy.turn_over() }
-pub fn stampede() { @toy.stampede() }
-pub fn tidy() { @toy.tidy() }
+pub fn tilt_to(degrees: F64) { make(:tilt_to(slant_of(degrees))) }
+pub fn turn_over() { make(:turn_over) }
+pub fn stampede() { make(:stampede) }
+pub fn tidy() { make(:tidy) }
 
 pub fn toggle_rocking() {
-  if @toy.is_rocking() { @toy.tidy() } else { @toy.rock() }
+  make(if @toy.is_rocking() { :tidy } else { :rock })
 }
