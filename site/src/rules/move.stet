@@ -1,5 +1,6 @@
-// Everything that a hand can do to the shelf.
-import ./shelf { Shelf, Spot }
+// Everything that can be done to the shelf and its cans.
+import ./design { Design }
+import ./shelf { Spot }
 
 // Degrees and pixels go in whole hundredths, so that writing a move down has nothing to round.
 // This is 100,000 of either, which is further than a drag across any screen.
@@ -7,8 +8,6 @@ const longest_reach = 10_000_000
 
 pub type Reach = Int where -longest_reach <= it <= longest_reach
 pub type Slant = Int where -18_000 <= it <= 18_000
-
-const degrees_per_tip = 10.0
 
 pub type Move =
   | flip(Spot)
@@ -24,29 +23,12 @@ pub type Move =
   | stampede
   | rock
   | tidy
+  | change(Spot, Design)
 
 pub fn reach_of(amount: F64) -> Reach {
   (amount * 100.0).round().to_int_clamped(-longest_reach, longest_reach)
 }
 
 pub fn slant_of(degrees: F64) -> Slant { (degrees * 100.0).round().to_int_clamped(-18_000, 18_000) }
-
-pub fn Move.make_on(self, edit toy: Shelf) {
-  match self {
-    :flip(spot) => toy.flip(spot)
-    :tip_left(spot) => toy.tip(spot, -degrees_per_tip)
-    :tip_right(spot) => toy.tip(spot, degrees_per_tip)
-    :shake(spot) => toy.shake(spot)
-    :roll(spot) => toy.roll(spot)
-    :grab(spot) => toy.grab(spot)
-    :drag(spot, turned, lifted) => toy.drag(spot, F64(turned) / 100.0, F64(lifted) / 100.0)
-    :release(spot) => toy.release(spot)
-    :tilt_to(slant) => toy.tilt_to(F64(slant) / 100.0)
-    :turn_over => toy.turn_over()
-    :stampede => toy.stampede()
-    :rock => toy.rock()
-    :tidy => toy.tidy()
-  }
-}
 
 expect reach_of(-12.345_1) == -1235 and slant_of(45.0) == 4500 and slant_of(181.0) == 18_000

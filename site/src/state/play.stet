@@ -9,8 +9,8 @@ import ../rules/voice { tone_of }
 import ./herd
 import ./speaker
 
-var deck = Deck()
-pub live toy = @deck.shelf
+var deck = Deck(herd.designs)
+pub live toy = @deck.scene.shelf
 
 task keep_time {
   var last_frame = await Window.next_frame(), unspent = 0.0
@@ -28,8 +28,7 @@ task keep_time {
 
 fn advance(ticks: Int) {
   // A shelf that's in motion moves on by the time that has passed.
-  claim Deck.advance.calls.size
-    == if ticks > 0 and not old @deck.shelf.is_at_rest() { 1 } else { 0 }
+  claim Deck.advance.calls.size == if ticks > 0 and not old @deck.is_at_rest() { 1 } else { 0 }
   claim before Deck.advance(_, _, count) { count == ticks }
 
   // Every frame's tones go to the speaker, even when they're all silent, and no others do.
@@ -39,17 +38,17 @@ fn advance(ticks: Int) {
   // Each is the tone for the parts and the motion that its can shows.
   claim before speaker.send(sent) {
     every spot in 0..can_count {
-      shown = tone_of((old herd.designs)[spot].parts, @deck.shelf.cans[spot].works)
+      shown = tone_of((old herd.designs)[spot].parts, @deck.scene.shelf.cans[spot].works)
       sent[spot] is none or identical(sent[spot], shown)
     }
   }
 
-  if ticks <= 0 or @deck.shelf.is_at_rest() { return }
-  tones = @deck.advance(herd.designs.map(it => it.parts), ticks)
+  if ticks <= 0 or @deck.is_at_rest() { return }
+  tones = @deck.advance(herd.designs, ticks)
   speaker.send(tones)
 }
 
-fn make(move: Move) { @deck.make(move) }
+fn make(move: Move) { @deck.make(herd.designs, move) }
 
 // A can that's handled goes on the workbench.
 fn handle(spot: Spot, move: Move) {
