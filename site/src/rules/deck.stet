@@ -1,6 +1,7 @@
 // The shelf as the page plays it, a frame at a time, with the tune that it's recording or playing.
 import ./ear { Ear }
 import ./move { Move }
+import ./playback { Playback }
 import ./scene { Herd, Scene }
 import ./shelf { Shelf, can_count, is_in_tune }
 import ./tune { Tune, scene_after }
@@ -13,12 +14,20 @@ pub type Mode =
   | recording(Tune)
   // The tune has run out of time, and is waiting to be taken.
   | recorded(Tune)
+  | playing(Playback)
 
-pub type Deck { pub readonly scene: Scene, pub readonly mode: Mode = :free, ear: Ear = Ear() }
+pub type Deck {
+  pub readonly scene: Scene,
+  pub readonly mode: Mode = :free,
+  pub is_looping: Bool = false,
+  ear: Ear = Ear(),
+}
   // While a tune is being recorded, the cans do just what's been written down.
   claim if @mode is :recording(tune) {
     not tune.is_full() and identical(some(@scene), scene_after(tune.designs, tune.cues, tune.ticks))
   }
+  // While it's being played, they do just the same.
+  claim if @mode is :playing(playback) { playback.has_reached(@scene) }
 
 pub fn Deck.new(herd: Herd) -> Deck { Deck { scene: Scene { designs: herd } } }
 
@@ -26,20 +35,35 @@ pub fn Deck.new(herd: Herd) -> Deck { Deck { scene: Scene { designs: herd } } }
 pub fn Deck.is_at_rest(self) -> Bool { @mode is :free | :ready and @scene.shelf.is_at_rest() }
 
 pub fn Deck.record(edit self, herd: Herd) {
-  if @mode is :free { self = Deck { scene: Scene { designs: herd }, mode: :ready } }
+  if @mode is not :free { return }
+  @scene = Scene { designs: herd }
+  @mode = :ready
+}
+
+pub fn Deck.play(edit self, take tune: Tune) {
+  if @mode is not :free | :playing(_) { return }
+  @scene = Scene { designs: tune.designs }
+  @mode = :playing(Playback(tune))
 }
 
 // Returns the tune that was being recorded, if there was a move.
-pub fn Deck.stop(edit self) -> Tune? {
+pub fn Deck.stop(edit self, herd: Herd) -> Tune? {
   match replace(edit @mode, :free) {
     :recording(tune) | :recorded(tune) => tune
     :free | :ready => none
+    :playing(_) => {
+      @scene = Scene { designs: herd }
+      none
+    }
   }
 }
 
 // `herd` is always the player's own cans, as they are now.
 pub fn Deck.make(edit self, herd: Herd, move: Move) {
+  claim if old @mode is :playing(_) { identical(self, old self) }
+
   match edit @mode {
+    :playing(_) => return
     :free | :recorded(_) => {}
     :ready => {
       if Tune.begin(herd, move) is some(tune) {
@@ -57,7 +81,7 @@ pub fn Deck.make(edit self, herd: Herd, move: Move) {
 pub fn Deck.advance(edit self, herd: Herd, ticks: Int) -> List<Tone?> {
   require ticks > 0
   claim result.size == can_count
-  claim @scene.designs == herd
+  claim @mode is :playing(_) or @scene.designs == herd
 
   // A tone that's given out is the one for that can's own parts and motion.
   claim every spot in 0..can_count {
@@ -107,16 +131,30 @@ pub fn Deck.advance(edit self, herd: Herd, ticks: Int) -> List<Tone?> {
       calling < done or calling == old @scene.shelf.cans[spot].call_ticks + done
     }
 
-    @tick()
+    @tick(herd)
   }
 
   @ear.listen(@scene.shelf, ticks)
 }
 
-fn Deck.tick(edit self) {
-  @scene.tick()
-  if edit @mode is :recording(tune) {
-    tune.lengthen()
-    if tune.is_full() { @mode = :recorded(tune) }
+fn Deck.tick(edit self, herd: Herd) {
+  match edit @mode {
+    :free | :ready | :recorded(_) => @scene.tick()
+    :recording(tune) => {
+      @scene.tick()
+      tune.lengthen()
+      if tune.is_full() { @mode = :recorded(tune) }
+    }
+    :playing(playback) => {
+      playback.tick(edit @scene)
+      if not playback.is_over() { return }
+      if @is_looping {
+        playback.rewind()
+        @scene = Scene { designs: playback.tune.designs }
+      } else {
+        @scene = Scene { designs: herd }
+        @mode = :free
+      }
+    }
   }
 }

@@ -1,4 +1,5 @@
 import ./design { Design, first_herd }
+import ./shelf { Spot, longest_frame_ticks }
 import ./tune { Cue }
 
 const bess = Design { ..first_herd[0], name: "Bess" }
@@ -16,7 +17,7 @@ test "Record stands everything upright and still, and with no move there's no tu
   _ = deck.advance(first_herd, 250)
   deck.record(first_herd)
   expect deck.scene == Scene { designs: first_herd } and deck.is_at_rest()
-  expect deck.stop() is none
+  expect deck.stop(first_herd) is none
 }
 
 test "a tune starts at the first move, with the cans as they are then" {
@@ -27,7 +28,7 @@ test "a tune starts at the first move, with the cans as they are then" {
   deck.make(with_bess, :flip(1))
   _ = deck.advance(with_bess, 100)
   _ = deck.advance(first_herd, 400)
-  made = try deck.stop()
+  made = try deck.stop(first_herd)
   expect made.designs == with_bess and made.ticks == 1125
   expect made.cues == [
     Cue { tick: 0, move: :flip(0) },
@@ -41,7 +42,7 @@ test "a finger that was already holding a can neither starts a tune nor is part 
   deck.make(first_herd, :drag(0, 500, 0))
   expect deck.mode is :ready
   for move in [Move.shake(1), :drag(0, 900, 0), :release(0)] { deck.make(first_herd, move) }
-  expect (try deck.stop()).cues == [Cue { tick: 0, move: :shake(1) }]
+  expect (try deck.stop(first_herd)).cues == [Cue { tick: 0, move: :shake(1) }]
 }
 
 test "a tune ends at exactly 60 seconds, wherever the frames fall" {
@@ -50,6 +51,93 @@ test "a tune ends at exactly 60 seconds, wherever the frames fall" {
   ticks = each(4, 7, 25)
   for _ in 0..15_100 / ticks { _ = deck.advance(first_herd, ticks) }
   deck.make(first_herd, :tidy)
-  made = try deck.stop()
+  made = try deck.stop(first_herd)
   expect made.ticks == 15_000 and made.cues.size == 1
+}
+
+type FrameTicks = Int where 1 <= it <= longest_frame_ticks
+
+// Drawn moves would seldom drag a can that's held, or by a distance that leaves it a fall.
+type Gesture = one(Move) | swing(spot: Spot, turned: i16, lifted: i16, lets_go: Bool)
+
+fn perform(edit deck: Deck, edit herd: Herd, gesture: Gesture) {
+  match gesture {
+    :one(:change(spot, can)) => herd[spot] = can
+    :one(move) => deck.make(herd, move)
+    :swing(spot, turned, lifted, lets_go) => {
+      deck.make(herd, :grab(spot))
+      deck.make(herd, :drag(spot, Int(turned), Int(lifted)))
+      if lets_go {
+        _ = deck.advance(herd, 5)
+        deck.make(herd, :release(spot))
+      }
+    }
+  }
+}
+
+test "a tune is played as it was recorded, whatever the frames, the player's cans or their moves" (
+  steps: List<(Gesture, FrameTicks)>,
+  frames: [FrameTicks; 3],
+  meddling: Move,
+) {
+  var deck = ready(), herd: Herd = first_herd, seen = Map<Int, Scene>()
+  for (gesture, ticks) in steps {
+    perform(edit deck, edit herd, gesture)
+    for _ in 0..3 {
+      _ = deck.advance(herd, ticks)
+      if deck.mode is :recording(tune) { seen[tune.ticks] = deck.scene }
+    }
+  }
+
+  _ = deck.advance(herd, 1)
+  made = deck.stop(herd) else return
+  var player = Deck(with_bess), now = 0, frame = 0
+  player.play(made)
+  for ticks, scene in seen {
+    while now < ticks {
+      player.make(with_bess, meddling)
+      step = min(frames[frame % 3], ticks - now)
+      _ = player.advance(with_bess, step)
+      now += step
+      frame += 1
+    }
+
+    expect player.scene == scene
+  }
+
+  expect player.advance(with_bess, 1).all(tone => tone is none)
+  expect player.mode is :free and player.scene == Scene { designs: with_bess }
+}
+
+fn one_flip(ticks: Int) -> Tune {
+  var deck = ready()
+  deck.make(first_herd, :flip(0))
+  for _ in 0..ticks { _ = deck.advance(first_herd, 1) }
+  deck.stop(first_herd) else panic("a flip is a move")
+}
+
+test "a loop keeps time, even if the tune is shorter than a frame" {
+  length = each(0, 1, 10, 333)
+  var deck = Deck(with_bess)
+  deck.is_looping = true
+  deck.play(one_flip(length))
+  for _ in 0..47 { _ = deck.advance(with_bess, 17) }
+  var once = Deck(with_bess)
+  once.play(one_flip(length))
+  for _ in 0..(47 * 17) % max(length, 1) { _ = once.advance(with_bess, 1) }
+  expect deck.mode is :playing(_) and deck.scene == once.scene
+}
+
+test "nothing is played while recording, and nothing is recorded while playing" {
+  var recorder = ready(), player = Deck(first_herd)
+  recorder.play(one_flip(10))
+  player.play(one_flip(10))
+  player.record(first_herd)
+  expect recorder.mode is :ready and player.mode is :playing(_)
+}
+
+test "a tune's time goes on while its cans are still" {
+  var deck = ready()
+  deck.make(first_herd, :tidy)
+  expect deck.scene.shelf.is_at_rest() and not deck.is_at_rest()
 }
