@@ -2,6 +2,7 @@
 @import "./styles/bench.css";
 @import "./styles/can.css";
 @import "./styles/stage.css";
+@import "./styles/tunes.css";
 
 @palette { color: #b8402c }
 
@@ -44,7 +45,7 @@ main > header {
 .playroom { grid-area: playroom; display: flex; flex-direction: column }
 
 /* Buttons look like painted wooden blocks. */
-:is(header, .shelf-controls, .naming, .buttons, .delivery) > button {
+:is(header, .shelf-controls, .transport, .naming, .buttons, .delivery) > button {
   border: 2px solid var(--ink);
   background: #fbe9bd;
   box-shadow: inset 0 -3px #33231c30;

@@ -10,6 +10,8 @@ import ./views/delivery { Delivery }
 import ./views/shelf_controls { ShelfControls }
 import ./views/stage { Stage }
 import ./views/stalls { Barn }
+import ./views/transport { Transport }
+import ./views/tune_list { TuneList }
 
 // No handler can go around the claims of `play.advance`, to move a weight or to sound a tone.
 claim never uses Deck.advance except [play.advance]
@@ -28,10 +30,12 @@ view Page() {
     <div class="playroom">
       <Stage/>
       <ShelfControls/>
+      <Transport/>
       <KeyHints/>
     </div>
     <div class="workshop">
       <Bench/>
+      <TuneList/>
       <Barn/>
     </div>
     <Delivery/>

@@ -1,4 +1,5 @@
 import browser
+import test_tabs { BrowserTab, css, wait }
 import ./state/speaker { AudioDevice }
 
 // With this, a page test needs no real browser. test/listen.mjs checks the sound itself.
@@ -6,4 +7,30 @@ pub data NoAudio {}
 
 pub NoAudio is AudioDevice {
   fn open(self) -> AudioContext? { none }
+}
+
+pub fn titles(tab: BrowserTab) -> List<Text> {
+  wait(100ms)
+  tab.texts(css(".tunes li b"))
+}
+
+// Buttercup, and then Dolly 2.5 seconds later, in a tune of 4.5 seconds.
+pub fn record_duet(tab: BrowserTab) {
+  tab.click("Record")
+  wait(3s)
+  tab.click("Flip Buttercup")
+  wait(2500ms)
+  tab.click("Flip Dolly")
+  wait(2s)
+  tab.click("Stop")
+  wait(100ms)
+}
+
+// The first can is flipped, in a tune of one second.
+pub fn record_a_tap(tab: BrowserTab) {
+  tab.click("Record")
+  tab.click(css("#spot-1 .mount"))
+  wait(1s)
+  tab.click("Stop")
+  wait(100ms)
 }

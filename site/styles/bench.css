@@ -117,15 +117,17 @@
   small { font-size: 0.75rem; line-height: 1.15; text-align: end }
 }
 
-.barn {
+.barn, .tunes {
   outline: none;
 
   hgroup { display: flex; flex-flow: row wrap; align-items: baseline; gap: 0 0.6rem }
   h2 { font: 700 1.1rem var(--font-heading) }
   ul { margin: 0; padding: 0; list-style: none }
   ul:not(:has(li)) { display: none }
-  li { display: flex; align-items: center; margin: 0; border-top: 1px solid #e6d6b4 }
+  li { margin: 0; border-top: 1px solid #e6d6b4 }
 }
+
+.barn li { display: flex; align-items: center }
 
 .stall {
   display: grid;

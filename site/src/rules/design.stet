@@ -13,8 +13,10 @@ pub proof fn comes_back_the_same(saved: Design) {
   claim json.try_decode<Design>(json.encode(saved)) == saved
 }
 
-pub fn Design.title(self) -> Text {
-  if @name.is_blank() { "Nameless" } else { @name.trim() }
+pub fn Design.title(self) -> Text { title_of(@name) }
+
+pub fn title_of(name: Str) -> Text {
+  if name.is_blank() { "Nameless" } else { name.trim() }
 }
 
 // These are tuned around a chord of C major, for when the shelf is turned over.

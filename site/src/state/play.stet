@@ -8,9 +8,28 @@ import ../rules/stray
 import ../rules/voice { tone_of }
 import ./herd
 import ./speaker
+import ./tunes
 
 var deck = Deck(herd.designs)
 pub live toy = @deck.scene.shelf
+
+pub live is_ready = @deck.mode is :ready
+pub live is_recording = @deck.mode is :ready | :recording(_) | :recorded(_)
+
+pub live tune_ticks = match @deck.mode {
+  :recording(tune) | :recorded(tune) => tune.ticks
+  :playing(playback) => playback.ticks
+  :free | :ready => 0
+}
+
+var was_hidden = false
+
+task notice_hiding {
+  loop {
+    await Window.wait_for(["visibilitychange"])
+    if not Window.is_visible() { @was_hidden = true }
+  }
+}
 
 task keep_time {
   var last_frame = await Window.next_frame(), unspent = 0.0
@@ -18,11 +37,13 @@ task keep_time {
     now = await Window.next_frame()
 
     // A hidden tab gets no frames, and carries on from where it was.
+    if replace(edit @was_hidden, false) { last_frame = now }
     unspent += min((now - last_frame) / 1000.0, F64(longest_frame_ticks) * tick_seconds)
     last_frame = now
     ticks = (unspent / tick_seconds).floor()
     unspent -= ticks * tick_seconds
     advance(ticks.to_int_clamped())
+    if @deck.mode is :recorded(_) { stop() }
   }
 }
 
@@ -46,6 +67,15 @@ fn advance(ticks: Int) {
   if ticks <= 0 or @deck.is_at_rest() { return }
   tones = @deck.advance(herd.designs, ticks)
   speaker.send(tones)
+}
+
+pub fn record() {
+  @deck.record(herd.designs)
+  speaker.hush()
+}
+
+pub fn stop() {
+  if @deck.stop(herd.designs) is some(tune) { tunes.keep_recording(tune) }
 }
 
 fn make(move: Move) { @deck.make(herd.designs, move) }

@@ -65,6 +65,14 @@ pub fn send(take tones: List<Tone?>) {
   @unsent = tones
 }
 
+// For when the cans are stood upright all at once, and there's no frame to say that they've
+// stopped.
+pub fn hush() {
+  claim identical(@unsent, some(List.filled(can_count, none)))
+
+  @unsent = List.filled(can_count, none)
+}
+
 task feed_choir {
   run while @audio is not none
 

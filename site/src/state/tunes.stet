@@ -1,0 +1,81 @@
+// The list of tunes. Each is a record of its own, as the barn's cans are, and for the same reasons.
+import browser
+import json { Json }
+import router
+import storage
+import widgets/toasts
+import ../rules/track { Track, free_name }
+import ../rules/tune { Tune }
+
+// The higher its rank, the later a tune joined the list.
+data Kept { track: Track, rank: Int }
+Kept is Json
+
+pub data Row { key id: Text, track: Track, is_refused: Bool }
+
+live records = storage.records<Kept>("tunes")
+
+// The tunes that the browser hasn't stored yet, and those of them that it has refused.
+var unstored = Map<Text, Kept>()
+var refused = Set<Text>()
+
+live all = Map.of(
+  @records.all.map((id, kept) => (id, kept)) + @unstored.map((id, kept) => (id, kept)),
+  entry => entry,
+)
+
+pub live rows = @all.keys()
+  .sorted_by(id => (-@all[id].rank, id[..]))
+  .map(id => Row { id, track: @all[id].track, is_refused: @refused.has(id) })
+
+pub live is_unavailable = @records.is_unavailable
+pub live unreadable_count = @records.unreadable.size
+
+pub live is_known_empty =
+  @all.is_empty() and @unreadable_count == 0 and not (@records.is_loading or @is_unavailable)
+
+pub action keep_recording(tune: Tune) {
+  overlap if running
+
+  // Until the list has been read, there's no telling which names are taken.
+  await until not @records.is_loading
+  name = free_name(@rows.map(it => it.track.title()))
+  await store(on_top(Track { serial: u32(Random.below(1 << 32)), name, tune }))
+}
+
+// It goes by the list as well as the clock, which may have been put back.
+fn on_top(track: Track) -> Kept {
+  highest = @all.map((_, kept) => kept.rank).max() else 0
+  Kept { track, rank: max(Clock.now().ms(), highest + 1) }
+}
+
+// Lists the tune at once, and returns whether it got to the disk. Like `barn.store`, it writes the
+// record's file itself, because `@records` doesn't say which of its saves has failed.
+fn store(kept: Kept) -> ignorable Bool {
+  claim result == (Storage.set_file returned true)
+  claim if not result { toasts.show(kind: :error) called }
+
+  id = kept.track.id()
+  @unstored[id] = kept
+  if not await Storage.set_file("tunes/{id}", File([json.encode(kept)], "tune.json")) {
+    @refused.add(id)
+    toasts.show(
+      "{kept.track.title()} couldn't be kept. You can play it and send it until you reload.",
+      kind: :error,
+      duration: 0s,
+    )
+
+    return false
+  }
+
+  @refused.swap_remove(id)
+  @unstored.swap_remove(id)
+  @records.set(id, kept)
+  true
+}
+
+task ask_before_losing_a_tune {
+  run while keep_recording.running
+
+  await router.ask_before_leaving("A tune is still being stored. Leave anyway?")
+}

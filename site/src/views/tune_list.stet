@@ -1,0 +1,45 @@
+// The list of tunes.
+import ../rules/design { Design }
+import ../rules/works { ticks_per_second }
+import ../state/tunes { Row }
+import ./cutaway { Portrait }
+
+pub view TuneList() {
+  <section class="panel tunes" aria-label="Tunes" tabindex="-1">
+    <hgroup>
+      <h2>"Tunes"</h2>
+      if tunes.is_known_empty { <small>"The tunes that you record will be here."</small> }
+      if tunes.is_unavailable {
+        <small>"This browser wouldn't open the list, so tunes may be missing."</small>
+      }
+      if tunes.unreadable_count > 0 {
+        <small>"{tunes.unreadable_count.with_noun("tune", "tunes")} couldn't be read."</small>
+      }
+    </hgroup>
+    <ul>
+      for row in tunes.rows { <Listed row={row}/> }
+    </ul>
+  </section>
+}
+
+view Listed(row: Row) {
+  <li>
+    <div class="heading">
+      <b>{row.track.title()}</b>
+      <span class="length number">"{seconds(row.track.tune.ticks)} s"</span>
+    </div>
+    <Cast designs={row.track.tune.designs}/>
+    if row.is_refused {
+      <small class="refused">"Not kept, so it goes when you reload."</small>
+    }
+  </li>
+}
+
+pub view Cast(designs: [Design]) {
+  <div class="cast">
+    for at, can in designs key at { <Portrait parts={can.parts}/> }
+    <small>{designs.map(it => it.title()).join(", ")}</small>
+  </div>
+}
+
+pub fn seconds(ticks: Int) -> Text { (F64(ticks) / F64(ticks_per_second)).to_fixed(1) }
