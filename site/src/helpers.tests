@@ -34,3 +34,11 @@ pub fn record_a_tap(tab: BrowserTab) {
   tab.click("Stop")
   wait(100ms)
 }
+
+pub fn readout(tab: BrowserTab) -> List<Text> { tab.texts(css(".readout > :not(progress)")) }
+
+pub fn is_upright_and_silent(tab: BrowserTab) -> Bool {
+  tab.count(css(`.turning[transform="rotate(0.0)"]`)) == 6
+    and tab.attribute(css(".shelf"), "transform") == "scale(1.000) rotate(0.0)"
+    and tab.count(css(".sounding, .bubble")) == 0
+}

@@ -1,10 +1,8 @@
 import test_tabs { BrowserTab, css, open_tab, wait }
-import ./helpers { NoAudio, record_a_tap, record_duet, titles }
+import ./helpers { NoAudio, readout, record_a_tap, record_duet, titles }
 import ./state/speaker
 
 with test_tabs, speaker.AudioDevice = NoAudio {}
-
-fn readout(tab: BrowserTab) -> List<Text> { tab.texts(css(".readout > :not(progress)")) }
 
 test "a tune runs from the first move to Stop, and is listed after a reload" {
   tab = open_tab("/")

@@ -13,6 +13,8 @@
   display: grid;
   grid-template-columns: minmax(0, 1fr);
   gap: 0.6rem;
+  min-width: 0;
+  margin: 0;
   padding: 0.8rem 1rem;
   border: 3px solid var(--ink);
   border-radius: 18px;

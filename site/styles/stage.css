@@ -30,7 +30,16 @@
 .bubble path { fill: #fff; stroke: var(--ink); stroke-width: 3; stroke-linejoin: round }
 .bubble.fading { opacity: 0; transition: opacity 0.3s 0.7s }
 
-.shelf-controls { display: flex; flex-wrap: wrap; justify-content: center; gap: 0.5rem }
+.shelf-controls {
+  display: flex;
+  flex-flow: row wrap;
+  justify-content: center;
+  gap: 0.5rem;
+  min-width: 0;
+  margin: 0;
+  padding: 0;
+  border: 0;
+}
 
 .tilt {
   display: flex;

@@ -7,6 +7,7 @@ import ../rules/parts { Parts }
 import ../rules/shelf { Spot, can_count }
 import ./barn
 import ./hands
+import ./play
 
 data Lineup { designs: List<Design> } where designs.size == can_count
 Lineup is Json
@@ -49,6 +50,8 @@ pub fn sends_to_barn(newcomer: Design) -> Bool {
 }
 
 pub fn swap_in(can: Design) {
+  if play.is_playing { return }
+
   // Another tab may have changed the chosen can, without this one having heard yet.
   @lineup.read_again()
   if sends_to_barn(can) { barn.take_in(@chosen) }
@@ -59,13 +62,13 @@ pub fn swap_in(can: Design) {
 
 pub fn undo_edit() {
   var placed = Placed { spot: @chosen_spot, can: @chosen }
-  if not @history.undo(edit placed) { return }
+  if play.is_playing or not @history.undo(edit placed) { return }
   choose(placed.spot)
   store(placed.spot, placed.can)
 }
 
 fn alter(altered: Design) {
-  if altered == @chosen { return }
+  if play.is_playing or altered == @chosen { return }
   if not @is_mid_edit { @history.record(Placed { spot: @chosen_spot, can: @chosen }) }
   @is_mid_edit = true
   store(@chosen_spot, altered)

@@ -5,6 +5,7 @@ import ../rules/move { Move, reach_of, slant_of }
 import ../rules/shelf { Spot, can_count, longest_frame_ticks }
 import ../rules/spring { tick_seconds }
 import ../rules/stray
+import ../rules/track { Track }
 import ../rules/voice { tone_of }
 import ./herd
 import ./speaker
@@ -15,6 +16,16 @@ pub live toy = @deck.scene.shelf
 
 pub live is_ready = @deck.mode is :ready
 pub live is_recording = @deck.mode is :ready | :recording(_) | :recorded(_)
+pub live is_playing = @deck.mode is :playing(_)
+pub live is_looping = @deck.is_looping
+
+// The cans that are on show, which are a tune's own while it's playing.
+pub live designs = if @is_playing { @deck.scene.designs } else { herd.designs }
+
+pub data Billing { id: Text, title: Text, ticks: Int }
+
+var last_played: Billing? = none
+pub live now_playing = if @is_playing { @last_played } else { none }
 
 pub live tune_ticks = match @deck.mode {
   :recording(tune) | :recorded(tune) => tune.ticks
@@ -59,9 +70,13 @@ fn advance(ticks: Int) {
   // Each is the tone for the parts and the motion that its can shows.
   claim before speaker.send(sent) {
     every spot in 0..can_count {
-      shown = tone_of((old herd.designs)[spot].parts, @deck.scene.shelf.cans[spot].works)
+      shown = tone_of(@deck.scene.designs[spot].parts, @deck.scene.shelf.cans[spot].works)
       sent[spot] is none or identical(sent[spot], shown)
     }
+  }
+
+  claim before speaker.send(_) {
+    @deck.mode is :playing(_) or @deck.scene.designs == old herd.designs
   }
 
   if ticks <= 0 or @deck.is_at_rest() { return }
@@ -74,7 +89,16 @@ pub fn record() {
   speaker.hush()
 }
 
+pub fn start(track: Track) {
+  @deck.play(track.tune)
+  @last_played = Billing { id: track.id(), title: track.title(), ticks: track.tune.ticks }
+  speaker.hush()
+}
+
+pub fn toggle_loop() { @deck.is_looping = not @deck.is_looping }
+
 pub fn stop() {
+  if @is_playing { speaker.hush() }
   if @deck.stop(herd.designs) is some(tune) { tunes.keep_recording(tune) }
 }
 
@@ -82,7 +106,7 @@ fn make(move: Move) { @deck.make(herd.designs, move) }
 
 // A can that's handled goes on the workbench.
 fn handle(spot: Spot, move: Move) {
-  herd.choose(spot)
+  if not @is_playing { herd.choose(spot) }
   make(move)
 }
 

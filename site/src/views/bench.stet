@@ -11,9 +11,15 @@ import ./airflow { Airflow }
 import ./costume { Mouth }
 
 pub view Bench() {
-  live parts = herd.chosen.parts
+  live shown = play.designs[herd.chosen_spot]
+  live parts = @shown.parts
 
-  <section class="panel" aria-label="Workbench" on.change={herd.finish_edit()}>
+  <fieldset
+    class="panel"
+    disabled={play.is_playing}
+    aria-label="Workbench"
+    on.change={herd.finish_edit()}
+  >
     <div class="naming creature-{@parts.creature().name}">
       <input
         key={herd.chosen_spot}
@@ -21,7 +27,7 @@ pub view Bench() {
         placeholder="Nameless"
         autocomplete="off"
         maxlength={longest_name}
-        value={herd.chosen.name}
+        value={@shown.name}
         on.input={herd.rename(value)}
       />
       <span class="species">{@parts.creature().name}</span>
@@ -45,11 +51,11 @@ pub view Bench() {
     <Sliders parts={@parts} on.refit={herd.refit(value)}/>
     <Openings fitted={@parts.opening} on.pick={herd.refit(Parts { ..@parts, opening: value })}/>
     <Keeping/>
-  </section>
+  </fieldset>
 }
 
 view Keeping() {
-  live is_saved = barn.holds(herd.chosen)
+  live is_saved = barn.holds(play.designs[herd.chosen_spot])
 
   <div class="buttons">
     <button on.click={play.surprise()}>

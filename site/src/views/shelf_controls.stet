@@ -5,7 +5,7 @@ import ../state/play
 pub view ShelfControls() {
   live degrees = play.toy.tilt.target.round().to_int_clamped()
 
-  <div class="shelf-controls" role="group" aria-label="The whole shelf">
+  <fieldset class="shelf-controls" disabled={play.is_playing} aria-label="The whole shelf">
     <button class="primary" on.click={play.turn_over()}>
       <Icon name={icons.refresh_cw}/>"Turn over"
     </button>
@@ -26,5 +26,5 @@ pub view ShelfControls() {
       />
       <span class="number">"{@degrees}°"</span>
     </div>
-  </div>
+  </fieldset>
 }

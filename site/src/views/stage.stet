@@ -84,7 +84,7 @@ view Cabinet() {
 }
 
 view Cubby(spot: Spot) {
-  live design = herd.designs[spot]
+  live design = play.designs[spot]
   live can = play.toy.cans[spot]
   live angle = @can.mount.turn.value
 

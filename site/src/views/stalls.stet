@@ -36,6 +36,7 @@ view Saved(stall: Stall) {
     <button
       class="plain stall"
       aria-label="Put {can.title()} on the shelf"
+      disabled={play.is_playing}
       on.click={play.introduce(can)}
     >
       <Portrait parts={can.parts}/>

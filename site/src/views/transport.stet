@@ -6,11 +6,13 @@ import ../state/tunes
 import ./tune_list { seconds }
 
 pub view Transport() {
+  live is_busy = play.is_recording or play.is_playing
+
   <div class="transport" role="group" aria-label="The recorder">
     // Each of these two is disabled by being pressed, so it hands the focus to the other.
     <button
       id="record"
-      disabled={play.is_recording}
+      disabled={@is_busy}
       on.click={
         play.record()
         Window.focus("stop")
@@ -20,7 +22,7 @@ pub view Transport() {
     </button>
     <button
       id="stop"
-      disabled={not play.is_recording}
+      disabled={not @is_busy}
       on.click={
         play.stop()
         Window.focus("record")
@@ -28,8 +30,13 @@ pub view Transport() {
     >
       <Icon name={icons.square}/>"Stop"
     </button>
+    <button aria-pressed={play.is_looping} on.click={play.toggle_loop()}>
+      <Icon name={icons.repeat}/>"Loop"
+    </button>
     <div class="readout">
-      if play.is_recording {
+      if play.now_playing is some(billing) {
+        <Progress label={billing.title} ticks={play.tune_ticks} length={billing.ticks}/>
+      } else if play.is_recording {
         label = if play.is_ready { "Make a move" } else { "Recording" }
         <Progress label={label} ticks={play.tune_ticks} length={longest_tune_ticks}/>
       } else if tunes.rows.first() is some(newest) {

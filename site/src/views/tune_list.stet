@@ -1,6 +1,8 @@
 // The list of tunes.
+import icons { Icon }
 import ../rules/design { Design }
 import ../rules/works { ticks_per_second }
+import ../state/play
 import ../state/tunes { Row }
 import ./cutaway { Portrait }
 
@@ -23,15 +25,29 @@ pub view TuneList() {
 }
 
 view Listed(row: Row) {
+  title = row.track.title()
+
   <li>
     <div class="heading">
-      <b>{row.track.title()}</b>
+      <b>{title}</b>
       <span class="length number">"{seconds(row.track.tune.ticks)} s"</span>
     </div>
     <Cast designs={row.track.tune.designs}/>
     if row.is_refused {
       <small class="refused">"Not kept, so it goes when you reload."</small>
     }
+    <div class="buttons">
+      <button
+        aria-label="Play {title}"
+        disabled={play.is_recording}
+        on.click={
+          play.start(row.track)
+          Window.focus("stop")
+        }
+      >
+        <Icon name={icons.play}/>"Play"
+      </button>
+    </div>
   </li>
 }
 
