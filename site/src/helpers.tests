@@ -9,9 +9,11 @@ pub NoAudio is AudioDevice {
   fn open(self) -> AudioContext? { none }
 }
 
+pub fn name_field(row: Int) -> Text { css(".tunes li:nth-child({row}) input") }
+
 pub fn titles(tab: BrowserTab) -> List<Text> {
   wait(100ms)
-  tab.texts(css(".tunes li b"))
+  List.filled_by(tab.count(css(".tunes li")), at => tab.value(name_field(at + 1)))
 }
 
 // Buttercup, and then Dolly 2.5 seconds later, in a tune of 4.5 seconds.

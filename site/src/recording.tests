@@ -1,5 +1,5 @@
 import test_tabs { BrowserTab, css, open_tab, wait }
-import ./helpers { NoAudio, readout, record_a_tap, record_duet, titles }
+import ./helpers { NoAudio, name_field, readout, record_a_tap, record_duet, titles }
 import ./state/speaker
 
 with test_tabs, speaker.AudioDevice = NoAudio {}
@@ -97,4 +97,54 @@ test "a tune that the browser won't store is said not to be kept, and spoils no 
   expect tab.count(css(".refused")) == 1 and tab.count(css(".tunes li:last-child .refused")) == 1
   tab.reload()
   expect titles(tab) == ["Tune 2"]
+}
+
+test "a new tune takes the lowest free number, and goes on top" {
+  tab = open_tab("/")
+  for _ in 0..3 { record_a_tap(tab) }
+  tab.click("Remove Tune 2")
+  record_a_tap(tab)
+  expect titles(tab) == ["Tune 2", "Tune 3", "Tune 1"]
+  tab.type(name_field(3), "Reveille")
+  record_a_tap(tab)
+  tab.reload()
+  expect titles(tab) == ["Tune 1", "Tune 2", "Tune 3", "Reveille"]
+}
+
+test "a tune is renamed like a can, even while it plays or if it wasn't stored" {
+  tab = open_tab("/")
+  is_full = each(false, true)
+  tab.set_storage_full(is_full)
+  record_a_tap(tab)
+  tab.click("Play Tune 1")
+  tab.type(name_field(1), "Rhapsody in 123 Moos")
+  expect titles(tab) == ["Rhapsody in 123 "] and readout(tab)[0] == "Rhapsody in 123"
+  tab.type(name_field(1), " ")
+  expect tab.is_visible("Play Nameless")
+  tab.reload()
+  expect titles(tab) == if is_full { [] } else { [" "] }
+}
+
+test "a removed tune can be brought back to its place, and otherwise stays gone" {
+  tab = open_tab("/")
+  for _ in 0..3 { record_a_tap(tab) }
+  tab.click("Remove Tune 2")
+  expect titles(tab) == ["Tune 3", "Tune 1"]
+  tab.click("Bring back")
+  tab.click("Remove Tune 3")
+  expect titles(tab) == ["Tune 2", "Tune 1"]
+  tab.reload()
+  expect titles(tab) == ["Tune 2", "Tune 1"]
+}
+
+test "two tabs that rename, remove and record at once keep each other's work" {
+  (first, second) = (open_tab("/"), open_tab("/"))
+  for _ in 0..2 { record_a_tap(first) }
+  second.click("Record")
+  second.click("Stampede")
+  first.type(name_field(1), "Mine")
+  second.click("Remove Tune 1")
+  second.click("Stop")
+  first.reload()
+  for tab in [first, second] { expect titles(tab) == ["Tune 1", "Mine"] }
 }

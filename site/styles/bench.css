@@ -27,7 +27,7 @@
 .buttons { display: flex; flex-wrap: wrap; gap: 0.4rem }
 .buttons > button { flex: 1 1 auto; padding-inline: 0.5rem }
 
-.naming {
+.naming, .tunes .heading {
   display: flex;
   align-items: center;
   gap: 0.75rem;

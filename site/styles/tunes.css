@@ -24,7 +24,7 @@
 }
 
 .tunes li { display: grid; grid-template-columns: minmax(0, 1fr); gap: 0.35rem; padding-block: 0.5rem }
-.tunes .heading { display: flex; align-items: center; gap: 0.5rem }
+.tunes .heading input { font-size: 1.05rem }
 .tunes .refused { color: #a23522; font-weight: 700 }
 
 .cast {

@@ -4,6 +4,7 @@ import json { Json }
 import router
 import storage
 import widgets/toasts
+import ../rules/design { Name }
 import ../rules/track { Track, free_name }
 import ../rules/tune { Tune }
 
@@ -43,6 +44,27 @@ pub action keep_recording(tune: Tune) {
   await store(on_top(Track { serial: u32(Random.below(1 << 32)), name, tune }))
 }
 
+pub fn title_of(id: Str) -> Text? { @all.get(id).map(it => it.track.title()) }
+
+pub fn rename(id: Str, name: Name) {
+  if edit @unstored.get(id) is some(kept) {
+    kept.track.name = name
+  } else {
+    @records.change(id, kept => kept.track.name = name)
+  }
+}
+
+pub action remove(id: Text) {
+  overlap if running
+
+  kept = copy @all.get(id) else return
+  @unstored.swap_remove(id)
+  if @records.all.has(id) { @records.remove(id) }
+  if await toasts.show_with_button("{kept.track.title()} has been removed.", "Bring back") {
+    if not @all.has(id) { await store(kept) }
+  }
+}
+
 // It goes by the list as well as the clock, which may have been put back.
 fn on_top(track: Track) -> Kept {
   highest = @all.map((_, kept) => kept.rank).max() else 0
@@ -56,8 +78,10 @@ fn store(kept: Kept) -> ignorable Bool {
   claim if not result { toasts.show(kind: :error) called }
 
   id = kept.track.id()
+  file = "tunes/{id}"
   @unstored[id] = kept
-  if not await Storage.set_file("tunes/{id}", File([json.encode(kept)], "tune.json")) {
+  @refused.swap_remove(id)
+  if not await Storage.set_file(file, File([json.encode(kept)], "tune.json")) {
     @refused.add(id)
     toasts.show(
       "{kept.track.title()} couldn't be kept. You can play it and send it until you reload.",
@@ -68,14 +92,18 @@ fn store(kept: Kept) -> ignorable Bool {
     return false
   }
 
-  @refused.swap_remove(id)
-  @unstored.swap_remove(id)
-  @records.set(id, kept)
+  // It may have been renamed or removed while it was being written.
+  if @unstored.swap_remove(id) is some(latest) {
+    @records.set(id, latest)
+  } else if not @records.all.has(id) {
+    _ = await Storage.set_file(file, none)
+  }
+
   true
 }
 
 task ask_before_losing_a_tune {
-  run while keep_recording.running
+  run while keep_recording.running or @unstored.any((id, _) => not @refused.has(id))
 
   await router.ask_before_leaving("A tune is still being stored. Leave anyway?")
 }

@@ -35,7 +35,8 @@ pub view Transport() {
     </button>
     <div class="readout">
       if play.now_playing is some(billing) {
-        <Progress label={billing.title} ticks={play.tune_ticks} length={billing.ticks}/>
+        title = tunes.title_of(billing.id) else billing.title
+        <Progress label={title} ticks={play.tune_ticks} length={billing.ticks}/>
       } else if play.is_recording {
         label = if play.is_ready { "Make a move" } else { "Recording" }
         <Progress label={label} ticks={play.tune_ticks} length={longest_tune_ticks}/>

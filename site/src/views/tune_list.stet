@@ -1,6 +1,6 @@
 // The list of tunes.
 import icons { Icon }
-import ../rules/design { Design }
+import ../rules/design { Design, longest_name }
 import ../rules/works { ticks_per_second }
 import ../state/play
 import ../state/tunes { Row }
@@ -29,8 +29,18 @@ view Listed(row: Row) {
 
   <li>
     <div class="heading">
-      <b>{title}</b>
+      <input
+        aria-label="Tune’s name"
+        placeholder="Nameless"
+        autocomplete="off"
+        maxlength={longest_name}
+        value={row.track.name}
+        on.input={tunes.rename(row.id, value)}
+      />
       <span class="length number">"{seconds(row.track.tune.ticks)} s"</span>
+      <button class="icon ghost" aria-label="Remove {title}" on.click={tunes.remove(row.id)}>
+        <Icon name={icons.x}/>
+      </button>
     </div>
     <Cast designs={row.track.tune.designs}/>
     if row.is_refused {
