@@ -114,8 +114,24 @@ test "the controls that move or change a can are off while a tune plays, but Sou
   tab.click("Save")
   record_a_tap(tab)
   controls = [
-    "Record", "Turn over", "Stampede", "Rock", "Tidy up", "Tilt", "Name", "Undo", "Flip", "Shake",
-    "Roll", "Weight", "Leak", "Reed", "oval, oh", "Surprise me", "Put Buttercup on the shelf",
+    "Record",
+    "Turn over",
+    "Stampede",
+    "Rock",
+    "Tidy up",
+    "Tilt",
+    "Name",
+    "Undo",
+    "Flip",
+    "Shake",
+    "Roll",
+    "Weight",
+    "Leak",
+    "Reed",
+    "oval, oh",
+    "Surprise me",
+    "Put Buttercup on the shelf",
+    "Use its cans, from Tune 1",
   ]
   tab.click("Play Tune 1")
   for control in controls { expect tab.is_disabled(control) }

@@ -2,7 +2,7 @@
 import random
 import sim { always }
 import test_tabs { BrowserTab, css, open_tab, wait }
-import ./helpers { NoAudio }
+import ./helpers { NoAudio, record_a_tap }
 import ./state/speaker
 
 with test_tabs, speaker.AudioDevice = NoAudio {}
@@ -199,6 +199,58 @@ test "changes that the shelf had no room to save still go to the barn with their
   tab.set_storage_full(false)
   tab.click("Surprise me")
   expect in_barn(tab) == ["Mabel: 77 g, 10% leak, 32 mm reed, “oo”"]
+}
+
+const use_its_cans = "Use its cans, from Tune 1"
+
+// Records a tune with the first six cans, and then gives the first few of them these names.
+fn open_with_renamed(names: [Str]) -> BrowserTab {
+  tab = open_tab("/")
+  record_a_tap(tab)
+  for at, name in names {
+    tab.click(css("#spot-{at + 1} .name-plate"))
+    tab.type("Name", name)
+  }
+
+  tab
+}
+
+fn first_three(tab: BrowserTab) -> Text { tab.texts(css(".name-plate"))[..3].join(" ") }
+
+test "a tune's cans send just those that they replace to the barn, with one notice and one Undo" {
+  tab = open_with_renamed(["Bess", "Dolly", "Zed"])
+  for _ in 0..2 { tab.click(use_its_cans) }
+  expect news(tab) == ["Bess and Zed are in the barn."]
+    and first_three(tab) == "Buttercup Dolly Zorp"
+  tab.click("Undo")
+  tab.reload()
+  expect first_three(tab) == "Bess Dolly Zed" and in_barn(tab).size == 2
+}
+
+test "a tune's cans let a surprise go, and send one copy of a can that was on the shelf twice" {
+  tab = open_with_renamed(["Bess"])
+  tab.click("Save")
+  for (name, replacement) in [("Dolly", "Put Bess on the shelf"), ("Zorp", "Surprise me")] {
+    tab.click("Work on {name}")
+    tab.click(replacement)
+  }
+
+  wait(10s)
+  tab.click(use_its_cans)
+  expect news(tab) == ["Bess is in the barn."] and first_three(tab) == "Buttercup Dolly Zorp"
+  expect tab.texts(css(".stall b")) == ["Bess", "Dolly", "Zorp"]
+}
+
+test "one notice tells which of the cans that a tune's replaced couldn't be kept" {
+  tab = open_with_renamed(["Bess", "Shaun", "Zed"])
+  tab.click("Save")
+  wait(100ms)
+  tab.set_storage_full(true)
+  tab.click(use_its_cans)
+  expect news(tab)
+    == ["Bess and Shaun couldn't be kept, but Undo brings them back. Zed is in the barn."]
+  tab.click("Undo")
+  expect first_three(tab) == "Bess Shaun Zed"
 }
 
 type Step = surprise | link | pick | choose | weigh | save | remove | undo | reload

@@ -6,7 +6,7 @@ import locale
 import router
 import storage
 import widgets/toasts
-import ../rules/design { Design }
+import ../rules/design { Design, first_herd }
 
 pub data Stall { key id: Text, can: Design }
 
@@ -25,25 +25,49 @@ pub fn holds(can: Design) -> Bool { not @records.has_failed and id_of(can) is no
 
 pub fn save(can: Design) { @records.set(id_for(can), can) }
 
-// Keeps a can that has lost its place on the shelf, and says how that went.
-pub action take_in(can: Design) {
+// Keeps the cans that have lost their places on the shelf, and says how that went in one notice.
+pub action take_in(cans: List<Design>) {
   overlap if running
 
-  // The page says that the can is in the barn if it was stored, and otherwise that it wasn't kept.
-  claim before toasts.show(_, kind) { (kind == :success) == (store(can) returned true) }
+  // The page says that the cans are in the barn if all were stored, and otherwise that some
+  // weren't.
+  claim before toasts.show(_, kind) {
+    store.calls.size == cans.size and (kind == :success) == (not store returned false)
+  }
 
-  // Until the barn has been read, there's no telling whether it has this can.
+  claim toasts.show.calls.size <= 1
+
+  // Until the barn has been read, there's no telling whether it has these cans.
   await until not @records.is_loading
-  if await store(can) {
-    toasts.show("{can.title()} is in the barn.", kind: :success)
+  var kept = List<Design>(), lost = List<Design>()
+  for can in cans {
+    if await store(can) { kept.push(can) } else { lost.push(can) }
+  }
+
+  if lost.is_empty() {
+    toasts.show(good_news(kept), kind: :success)
   } else {
-    toasts.show(
-      "{can.title()} couldn't be kept, but Undo brings it back.",
-      kind: :error,
-      duration: 0s,
-    )
+    toasts.show("{bad_news(lost)} {good_news(kept)}".trim(), kind: :error, duration: 0s)
   }
 }
+
+fn good_news(kept: [Design]) -> Text {
+  if kept.is_empty() { return "" }
+  "{roll_call(kept)} {if kept.size == 1 { "is" } else { "are" }} in the barn."
+}
+
+fn bad_news(lost: [Design]) -> Text {
+  "{roll_call(lost)} couldn't be kept, but Undo brings {if lost.size == 1 { "it" } else { "them" }} back."
+}
+
+fn roll_call(cans: [Design]) -> Text {
+  titles = cans.map(it => it.title())
+  if titles.size <= 1 { return titles.join("") }
+  "{titles[..titles.size - 1].join(", ")} and {titles[titles.size - 1]}"
+}
+
+expect bad_news(first_herd[..1]) == "Buttercup couldn't be kept, but Undo brings it back."
+expect good_news(first_herd[..3]) == "Buttercup, Dolly and Zorp are in the barn."
 
 task ask_before_losing_a_can {
   run while take_in.running

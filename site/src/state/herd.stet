@@ -4,6 +4,7 @@ import storage
 import extra/undo
 import ../rules/design { Design, Name, first_herd }
 import ../rules/parts { Parts }
+import ../rules/scene { Herd }
 import ../rules/shelf { Spot, can_count }
 import ./barn
 import ./hands
@@ -15,7 +16,7 @@ Lineup is Json
 data Placed { spot: Spot, can: Design }
 
 // No step is forgotten, since it may hold the only copy of a can.
-var history = undo.History<Placed>.new(max_steps: Size.largest())
+var history = undo.History<List<Placed>>.new(max_steps: Size.largest())
 
 // The many changes of one slide, or of one burst of typing, are undone together.
 var is_mid_edit = false
@@ -38,43 +39,60 @@ pub fn choose(spot: Spot) {
   if not hands.is_sliding { @chosen_spot = spot }
 }
 
-pub fn rename(name: Name) { alter(Design { ..@chosen, name }) }
-pub fn refit(parts: Parts) { alter(Design { ..@chosen, parts }) }
+pub fn rename(name: Name) { alter_chosen(Design { ..@chosen, name }) }
+pub fn refit(parts: Parts) { alter_chosen(Design { ..@chosen, parts }) }
 pub fn finish_edit() { @is_mid_edit = false }
 
 pub fn note_surprise(can: Design) { @surprises.add(can) }
 
-// Whether the chosen can would go to the barn, if this one took its place.
-pub fn sends_to_barn(newcomer: Design) -> Bool {
-  newcomer != @chosen and not @surprises.has(@chosen)
+// Whether the can that's here would go to the barn, if this one took its place.
+pub fn sends_to_barn(spot: Spot, newcomer: Design) -> Bool {
+  newcomer != @designs[spot] and not @surprises.has(@designs[spot])
 }
 
-pub fn swap_in(can: Design) {
+pub fn swap_in(can: Design) { swap([Placed { spot: @chosen_spot, can }]) }
+
+pub fn swap_in_all(cans: Herd) {
+  swap(List.filled_by(can_count, spot => Placed { spot, can: cans[spot] }))
+}
+
+fn swap(newcomers: [Placed]) {
   if play.is_playing { return }
 
-  // Another tab may have changed the chosen can, without this one having heard yet.
+  // Another tab may have changed these cans, without this one having heard yet.
   @lineup.read_again()
-  if sends_to_barn(can) { barn.take_in(@chosen) }
+  leaving = newcomers.filter(it => sends_to_barn(it.spot, it.can)).map(it => @designs[it.spot])
+  if not leaving.is_empty() { barn.take_in(Set.of(leaving).keys()) }
   finish_edit()
-  alter(can)
+  alter(newcomers)
   finish_edit()
 }
 
 pub fn undo_edit() {
-  var placed = Placed { spot: @chosen_spot, can: @chosen }
-  if play.is_playing or not @history.undo(edit placed) { return }
-  choose(placed.spot)
-  store(placed.spot, placed.can)
+  var step = List<Placed>()
+  if play.is_playing or not @history.undo(edit step) { return }
+  choose(step[0].spot)
+  store(step)
 }
 
-fn alter(altered: Design) {
-  if play.is_playing or altered == @chosen { return }
-  if not @is_mid_edit { @history.record(Placed { spot: @chosen_spot, can: @chosen }) }
+fn alter_chosen(can: Design) { alter([Placed { spot: @chosen_spot, can }]) }
+
+fn alter(wanted: [Placed]) {
+  changes = wanted.filter(it => it.can != @designs[it.spot])
+  if play.is_playing or changes.is_empty() { return }
+  if not @is_mid_edit {
+    @history.record(changes.map(it => Placed { ..it, can: @designs[it.spot] }))
+  }
+
   @is_mid_edit = true
-  store(@chosen_spot, altered)
+  store(changes)
 }
 
-fn store(spot: Spot, can: Design) { @lineup.change(it => it.designs[spot] = can) }
+fn store(changes: [Placed]) {
+  @lineup.change(it => {
+    for placed in changes { it.designs[placed.spot] = placed.can }
+  })
+}
 
 // Otherwise Undo could erase what another tab has done.
 fn forget_history() {

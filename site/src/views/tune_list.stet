@@ -2,6 +2,7 @@
 import icons { Icon }
 import ../rules/design { Design, longest_name }
 import ../rules/works { ticks_per_second }
+import ../state/herd
 import ../state/play
 import ../state/tunes { Row }
 import ./cutaway { Portrait }
@@ -56,6 +57,13 @@ view Listed(row: Row) {
         }
       >
         <Icon name={icons.play}/>"Play"
+      </button>
+      <button
+        aria-label="Use its cans, from {title}"
+        disabled={play.is_playing}
+        on.click={herd.swap_in_all(row.track.tune.designs)}
+      >
+        "Use its cans"
       </button>
     </div>
   </li>
