@@ -12,6 +12,7 @@ import ./views/stage { Stage }
 import ./views/stalls { Barn }
 import ./views/transport { Transport }
 import ./views/tune_list { TuneList }
+import ./views/tune_offer { TuneOffer }
 
 // No handler can go around the claims of `play.advance`, to move a weight or to sound a tone.
 claim never uses Deck.advance except [play.advance]
@@ -39,6 +40,7 @@ view Page() {
       <Barn/>
     </div>
     <Delivery/>
+    <TuneOffer/>
     <toasts.ToastList/>
   </main>
 }

@@ -27,6 +27,9 @@
 .tunes .heading input { font-size: 1.05rem }
 .tunes .refused { color: #a23522; font-weight: 700 }
 
+.delivery .cast { justify-self: stretch }
+.delivery .cast svg { max-width: 4rem }
+
 .cast {
   display: grid;
   grid-template-columns: repeat(6, minmax(0, 1fr));

@@ -44,6 +44,18 @@ pub action keep_recording(tune: Tune) {
   await store(on_top(Track { serial: u32(Random.below(1 << 32)), name, tune }))
 }
 
+pub action keep_gift(track: Track) {
+  overlap if running
+
+  await until not @records.is_loading
+  id = track.id()
+  if @records.all.get(id) is some(kept) {
+    toasts.show("You already have {kept.track.title()}.")
+  } else if await store(copy @unstored.get(id) else on_top(track)) {
+    toasts.show("{track.title()} is in your tunes.", kind: :success)
+  }
+}
+
 pub fn title_of(id: Str) -> Text? { @all.get(id).map(it => it.track.title()) }
 
 pub fn rename(id: Str, name: Name) {
@@ -103,7 +115,9 @@ fn store(kept: Kept) -> ignorable Bool {
 }
 
 task ask_before_losing_a_tune {
-  run while keep_recording.running or @unstored.any((id, _) => not @refused.has(id))
+  run while keep_recording.running
+    or keep_gift.running
+    or @unstored.any((id, _) => not @refused.has(id))
 
   await router.ask_before_leaving("A tune is still being stored. Leave anyway?")
 }

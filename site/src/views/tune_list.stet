@@ -3,6 +3,7 @@ import icons { Icon }
 import ../rules/design { Design, longest_name }
 import ../rules/works { ticks_per_second }
 import ../state/herd
+import ../state/links
 import ../state/play
 import ../state/tunes { Row }
 import ./cutaway { Portrait }
@@ -64,6 +65,9 @@ view Listed(row: Row) {
         on.click={herd.swap_in_all(row.track.tune.designs)}
       >
         "Use its cans"
+      </button>
+      <button aria-label="Copy link to {title}" on.click={links.copy_tune_link(row.track)}>
+        <Icon name={icons.link}/>"Copy link"
       </button>
     </div>
   </li>
