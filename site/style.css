@@ -60,15 +60,24 @@ main > header {
   &:disabled { opacity: 0.3 }
 }
 
-.toasts { --toasts-inset: 1rem auto auto 1rem }
+/* However many notices there are, they stay clear of the title, Sound and Stop. The widget sets its
+   own max-height on the element, so only an important one counts. */
+.toasts {
+  width: min(24rem, 100vw - 2rem);
+  max-height: clamp(4.5rem, 100dvh - 35rem, 30dvh) !important;
+  overflow-y: auto;
+}
 
-@media (max-width: 56rem) {
-  main { display: flex; flex-direction: column; height: auto; padding: 0.8rem 0.6rem }
+@media (max-width: 56rem), (max-height: 36rem) {
+  main { display: flex; flex-direction: column; height: auto; min-height: 0; padding: 0.8rem 0.6rem }
   .playroom { display: contents }
   .stage { flex: none; max-height: 90dvh; overflow: hidden }
   .shelf-controls { gap: 0.5rem 0.35rem; margin-block: 0.3rem 0.6rem }
   .shelf-controls > button { flex: 1 1 auto; padding-inline: 0.4rem }
-  .shelf-controls > button svg { display: none }
+  :is(.shelf-controls, .tunes .buttons) > button svg { display: none }
+  .transport { flex-wrap: wrap; gap: 0.2rem 0.35rem; margin-block: 0 0.5rem }
+  .transport > button { flex: 1 1 auto }
+  .readout { flex-basis: 100%; padding-inline: 0.75rem }
   .tilt { flex-grow: 1 }
   .workshop { overflow: visible }
 }
@@ -86,5 +95,35 @@ main > header {
     max-height: 42dvh;
     margin-inline: -0.6rem;
     background: var(--boards);
+  }
+}
+
+/* Held sideways, it has the shelf on the left, and all the rest scrolls by on the right. */
+@media (orientation: landscape) and ((max-width: 56rem) or (max-height: 36rem)) {
+  main {
+    display: grid;
+    grid-template: repeat(3, auto) 1fr / minmax(0, 4fr) minmax(18rem, 3fr);
+    gap: 0 0.6rem;
+    padding-block: 0 0.8rem;
+  }
+
+  main > :is(header, .workshop), .shelf-controls, .transport { grid-area: auto / 2 }
+  main > header { padding-block: 0.5rem; gap: 0.5rem }
+  main > header h1 { font-size: 1.3rem }
+  main > header p { font-size: 0.8rem; line-height: 1.25 }
+
+  .stage {
+    position: sticky;
+    top: 0;
+    grid-area: 1 / 1 / -1;
+    align-self: start;
+    height: 100dvh;
+    max-height: none;
+  }
+
+  .toasts {
+    --toasts-inset: auto auto 0.5rem 0.5rem;
+    width: min(24rem, 100vw - 21rem, 52vw);
+    max-height: 40dvh !important;
   }
 }

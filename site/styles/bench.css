@@ -4,6 +4,8 @@
   display: grid;
   align-content: start;
   gap: 0.75rem;
+  /* This lets the last row be scrolled clear of a notice. */
+  padding-bottom: 4.5rem;
   overflow-y: auto;
   scrollbar-width: thin;
   scrollbar-color: #fff6 transparent;
@@ -102,7 +104,7 @@
   .tube { fill: #efe3c6 }
   .too-weak { fill: #bcd6d5 }
   .enough { fill: var(--brass) }
-  .need { stroke: #a23522; stroke-dasharray: 4 3 }
+  .need, .need-key { stroke: #a23522; stroke-dasharray: 4 3 }
   .need-label { fill: #7d2314; text-anchor: end }
 
   /* Its height is fixed, so that the sliders below don't move while they're being dragged. */

@@ -64,5 +64,5 @@
 
   kbd { border: 1px solid #fff4; background: #0003; box-shadow: none; color: inherit }
 
-  @media (hover: none), (max-width: 56rem) { display: none }
+  @media (hover: none), (max-width: 56rem), (max-height: 36rem) { display: none }
 }

@@ -1,5 +1,5 @@
 /* The recorder, and the list of tunes. */
-.transport { display: flex; align-items: center; justify-content: center; gap: 0.5rem }
+.transport { display: flex; align-items: center; justify-content: center; gap: 0.5rem; margin-top: 0.6rem }
 .transport > button { flex: none }
 #record svg { color: #b8402c; fill: currentColor }
 #stop svg { fill: currentColor }
@@ -20,7 +20,7 @@
 
   b { overflow: hidden; text-overflow: ellipsis; white-space: nowrap }
   small { grid-column: 1 / -1; color: #c5dcd2 }
-  progress { grid-column: 1 / -1; width: 100%; accent-color: var(--brass) }
+  progress { grid-column: 1 / -1; width: 100% }
 }
 
 .tunes li { display: grid; grid-template-columns: minmax(0, 1fr); gap: 0.35rem; padding-block: 0.5rem }

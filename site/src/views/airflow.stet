@@ -16,13 +16,15 @@ pub view Airflow(parts: Parts, flow_now: Int) {
   need = parts.starting_flow()
 
   <figure class="airflow">
-    <svg viewBox="-4 -102 344 118" role="img" aria-label="The airflow through one flip">
+    <svg viewBox="-4 -112 344 128" role="img" aria-label="The airflow through one flip">
       <Plot flows={@flip.flows} need={need}/>
       <Gauge flow={flow_now} need={need}/>
       <line class="need" x2="336" y1={-height_of(need)} y2={-height_of(need)}/>
-      <text class="need-label" x="298" y={-height_of(need) - 4.0}>
-        "reed starts at {need / 1000} mL/s"
-      </text>
+
+      // The words go above the plot, where no curve can reach them.
+      <text y="-102">"Airflow in one flip"</text>
+      <text class="need-label" x="314" y="-102">"reed starts at {need / 1000} mL/s"</text>
+      <path class="need-key" d="M318 -105.5H336"/>
     </svg>
     <Verdict flip={@flip}/>
   </figure>
@@ -40,7 +42,6 @@ view Plot(flows: [Int], need: Int) {
   <path class="too-weak" d={area(flows, 0, tick_width)}/>
   <path class="enough" d={area(flows, need, tick_width)}/>
   <line class="grid-line" x2={plot_width}/>
-  <text x="298" y="-88" text-anchor="end">"Airflow in one flip"</text>
 }
 
 // The outline of whatever part of the curve is above `floor`.

@@ -1,0 +1,53 @@
+import test_tabs { BoundingBox, css, open_blank_tab, open_tab, wait }
+import ./helpers { NoAudio, record_a_tap }
+import ./state/speaker
+
+with test_tabs, speaker.AudioDevice = NoAudio {}
+
+fn overlap(one: BoundingBox, other: BoundingBox) -> Bool {
+  one.x < other.x + other.width
+    and other.x < one.x + one.width
+    and one.y < other.y + other.height
+    and other.y < one.y + one.height
+}
+
+test "the shelf, its buttons, Record and Stop are in view together, and notices keep clear" {
+  set_time_limit(3m)
+  (width, height, is_phone) = each((1280, 800, false), (390, 844, true), (844, 390, true))
+  tab = open_blank_tab()
+  if is_phone { tab.add_touch_screen() }
+  tab.resize(width, height)
+  tab.visit("/")
+  tab.set_frame_rate(2)
+
+  // Each of these leaves a notice that stays up.
+  tab.set_storage_full(true)
+  for _ in 0..5 { record_a_tap(tab) }
+  expect tab.count(css("[data-kind=error]")) == 5 and not tab.overflows_horizontally(css("html"))
+  boxes = tab.bounding_boxes(css(".frame, .shelf-controls :is(button, input), .transport button"))
+  expect boxes.size == 9
+  for at, box in boxes {
+    expect 0.0 <= box.x and box.x + box.width <= F64(width)
+    expect 0.0 <= box.y and box.y + box.height <= F64(height)
+    expect not boxes[..at].any(other => overlap(box, other))
+  }
+
+  for target in [css("h1"), "Sound", "Stop"] {
+    expect not overlap(tab.bounding_box(css(".toasts")), tab.bounding_box(target))
+  }
+}
+
+test "the chart's label is clear of the curve, even the tallest" {
+  set_time_limit(2m)
+  tab = open_tab("/")
+  tab.set_frame_rate(1)
+  for (weight, leak, reed) in [(60, 30, 9), (200, 0, 40), (20, 0, 4)] {
+    tab.type("Weight", "{weight}")
+    tab.type("Leak", "{leak}")
+    tab.type("Reed", "{reed}")
+    wait(1s)
+    label = tab.bounding_box(css(".need-label"))
+    expect not tab.bounding_boxes(css(".airflow path.too-weak, .tube"))
+      .any(it => overlap(it, label))
+  }
+}
