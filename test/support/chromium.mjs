@@ -11,6 +11,8 @@ const types = { ".html": "text/html", ".js": "text/javascript", ".css": "text/cs
 
 async function serve(folder) {
   const server = createServer(async (request, response) => {
+    // Many hosts have a limit like this.
+    if (request.url.length > 8000) return response.writeHead(414).end()
     const path = new URL(request.url, "http://site").pathname.replace(/\/$/, "/index.html")
     const body = await readFile(join(folder, path)).catch(() => null)
     response.writeHead(body ? 200 : 404, { "content-type": types[extname(path)] ?? "text/plain" })

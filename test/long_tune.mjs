@@ -1,0 +1,99 @@
+#!/usr/bin/env node
+// Records a minute of six fingers dragging, and plays it from its link, on a host that refuses long
+// requests and in a browser whose Math gives other answers.
+import assert from "node:assert/strict"
+import { evaluate, until, withTab } from "./support/chromium.mjs"
+
+// These run in the page. The first lets the script draw frames itself, much faster than a screen.
+function takeOver() {
+  let waiting = [], now = 0
+  window.requestAnimationFrame = draw => waiting.push(draw)
+  const settle = () => new Promise(resolve => {
+    const { port1, port2 } = new MessageChannel()
+    port1.onmessage = resolve
+    port2.postMessage(0)
+  })
+  window.frame = async milliseconds => {
+    now += milliseconds
+    for (const draw of waiting.splice(0)) draw(now)
+    await settle()
+  }
+  window.press = label => {
+    const button = [...document.querySelectorAll("button")].find(it => (it.ariaLabel ?? it.textContent) === label)
+    button?.click()
+    return button !== undefined
+  }
+  window.note = seen => {
+    const tick = document.querySelector("progress")?.value
+    const drawn = [...document.querySelectorAll(".stage :is(.weight, .turning)")]
+    if (tick) seen[tick] = drawn.map(it => it.getAttribute("transform")).join()
+  }
+  Element.prototype.setPointerCapture = () => {}
+  navigator.clipboard.writeText = async text => { window.copied = text }
+}
+
+function spoilMath() {
+  for (const name of ["sin", "cos", "tan", "tanh", "exp", "expm1", "log", "pow", "atan2", "hypot"]) {
+    const exact = Math[name]
+    Math[name] = (...args) => exact(...args) * 1.01
+  }
+}
+
+async function dragForAMinute() {
+  const cans = [...document.querySelectorAll(".mount")], seen = {}
+  const point = (type, count) => cans.forEach((can, at) => {
+    const [clientX, clientY] = [300 * Math.sin(count / (20 + at)), 80 * Math.sin(count / (5 + at))]
+    can.dispatchEvent(new PointerEvent(type, { bubbles: true, pointerId: at + 2, clientX, clientY }))
+  })
+  await frame(0)
+  press("Record")
+  point("pointerdown", 0)
+  for (let count = 1; count <= 61 * 60; count++) {
+    point("pointermove", count)
+    await frame(1000 / 60)
+    note(seen)
+  }
+  return seen
+}
+
+async function playAt15FramesASecond() {
+  const seen = {}
+  await frame(0)
+  press("Play it")
+  for (let count = 0; count < 61 * 15; count++) {
+    await frame(1000 / 15)
+    note(seen)
+  }
+  return seen
+}
+
+async function open(command, url, scripts) {
+  await command("Page.enable")
+  for (const script of scripts) await command("Page.addScriptToEvaluateOnNewDocument", { source: `(${script})()` })
+  await command("Page.navigate", { url })
+  await until(command, "!!document.querySelector('.mount')")
+}
+
+let recorded, fragment
+await withTab(process.env.SITE, async (command, address) => {
+  await open(command, address, [takeOver])
+  recorded = await evaluate(command, `(${dragForAMinute})()`)
+  await until(command, "press('Copy link to Tune 1')")
+  fragment = (await until(command, "window.copied")).slice(address.length)
+})
+
+await withTab(process.env.SITE, async (command, address) => {
+  assert(fragment.length > 8000)
+  assert.equal((await fetch(`${address}?${fragment.slice(1, 8001)}`)).status, 414)
+  await open(command, address + fragment, [takeOver, spoilMath])
+  assert.equal(await until(command, "document.querySelector('.delivery p')?.textContent"), "Tune 1, 60.0 s")
+  const played = await evaluate(command, `(${playAt15FramesASecond})()`)
+  const both = Object.keys(played).filter(tick => tick in recorded)
+  assert(new Set(both.map(tick => played[tick])).size > 500, `only ${both.length} moments were drawn by both`)
+  for (const tick of both) assert.equal(played[tick], recorded[tick], `at tick ${tick}`)
+
+  await until(command, "press('Keep it')")
+  await until(command, "!!document.querySelector('[data-kind=success]')")
+  await command("Page.navigate", { url: `${address}?again` })
+  assert.equal(await until(command, "location.search && document.querySelector('.length')?.textContent"), "60.0 s")
+})
