@@ -1,7 +1,9 @@
 import icons { Icon }
 import widgets/toasts
 import ./rules/deck { Deck }
+import ./state/barn
 import ./state/hands
+import ./state/herd
 import ./state/keys
 import ./state/play
 import ./state/speaker
@@ -17,6 +19,11 @@ import ./views/tune_offer { TuneOffer }
 // No handler can go around the claims of `play.advance`, to move a weight or to sound a tone.
 claim never uses Deck.advance except [play.advance]
 claim never uses speaker.send except [play.advance]
+claim never uses speaker.hush except [play.record, play.start, play.stop]
+
+// While a tune plays, nothing here changes the player's cans or sends one to the barn.
+claim before herd.store(_) { herd.is_locked returned false }
+claim before barn.take_in(_) { herd.is_locked returned false }
 
 with speaker.AudioDevice = speaker.WebAudio {}
 

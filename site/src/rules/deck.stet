@@ -35,12 +35,24 @@ pub fn Deck.new(herd: Herd) -> Deck { Deck { scene: Scene { designs: herd } } }
 pub fn Deck.is_at_rest(self) -> Bool { @mode is :free | :ready and @scene.shelf.is_at_rest() }
 
 pub fn Deck.record(edit self, herd: Herd) {
+  claim if old @mode is :free {
+    identical(@scene, Scene { designs: herd })
+  } else {
+    identical(self, old self)
+  }
+
   if @mode is not :free { return }
   @scene = Scene { designs: herd }
   @mode = :ready
 }
 
 pub fn Deck.play(edit self, take tune: Tune) {
+  claim if old @mode is :free | :playing(_) {
+    @mode is :playing(playback) and playback.tune == old tune and playback.ticks == 0
+  } else {
+    identical(self, old self)
+  }
+
   if @mode is not :free | :playing(_) { return }
   @scene = Scene { designs: tune.designs }
   @mode = :playing(Playback(tune))
@@ -48,6 +60,14 @@ pub fn Deck.play(edit self, take tune: Tune) {
 
 // Returns the tune that was being recorded, if there was a move.
 pub fn Deck.stop(edit self, herd: Herd) -> Tune? {
+  claim if old @mode is :recording(tune) | :recorded(tune) {
+    result == tune
+  } else {
+    result is none
+  }
+
+  claim if old @mode is :playing(_) { identical(@scene, Scene { designs: herd }) }
+
   match replace(edit @mode, :free) {
     :recording(tune) | :recorded(tune) => tune
     :free | :ready => none
@@ -118,10 +138,16 @@ pub fn Deck.advance(edit self, herd: Herd, ticks: Int) -> List<Tone?> {
   // A weight only feels its parts at a tick, so this is soon enough to hear of a change, whatever
   // made it.
   for spot in 0..can_count {
+    invariant @mode is :playing(_)
+      or every earlier in 0..spot { @scene.designs[earlier] == herd[earlier] }
+    invariant identical(@scene.shelf, old @scene.shelf) and identical(@ear, old @ear)
+
     if herd[spot] != @scene.designs[spot] { @make(herd, :change(spot, herd[spot])) }
   }
 
   for done in 0..ticks {
+    invariant @mode is :playing(_) or @scene.designs == herd
+    invariant identical(@ear, old @ear)
     invariant done == 0 or every spot in 0..can_count {
       is_in_tune(@scene.shelf.cans[spot], @scene.designs[spot].parts)
     }
@@ -138,6 +164,28 @@ pub fn Deck.advance(edit self, herd: Herd, ticks: Int) -> List<Tone?> {
 }
 
 fn Deck.tick(edit self, herd: Herd) {
+  claim identical(@ear, old @ear)
+  claim @mode is :playing(_)
+    or @scene.designs == if old @mode is :playing(_) { herd } else { old @scene.designs }
+  claim every spot in 0..can_count {
+    is_in_tune(@scene.shelf.cans[spot], @scene.designs[spot].parts)
+  }
+
+  claim every spot in 0..can_count {
+    calling = @scene.shelf.cans[spot].call_ticks
+    calling == 0 or calling == old @scene.shelf.cans[spot].call_ticks + 1
+  }
+
+  // A tune ends where its recording did, and leaves the player's own cans upright and still.
+  claim if old @mode is :playing(playback) {
+    runs_out = playback.ticks + 1 >= playback.tune.ticks and not @is_looping
+    if runs_out {
+      @mode is :free and identical(@scene, Scene { designs: herd })
+    } else {
+      @mode is :playing(now) and identical(now.tune, playback.tune)
+    }
+  }
+
   match edit @mode {
     :free | :ready | :recorded(_) => @scene.tick()
     :recording(tune) => {

@@ -22,6 +22,13 @@ pub fn Playback.tick(edit self, edit scene: Scene) {
   claim @ticks == old @ticks + 1 and identical(@tune, old @tune)
 
   while @cues_made < @tune.cues.size and @tune.cues[@cues_made].tick == @ticks {
+    invariant identical(@tune, old @tune) and @ticks == old @ticks
+    invariant 0 <= @cues_made <= @tune.cues.size
+    invariant @cues_made == 0 or @tune.cues[@cues_made - 1].tick <= @ticks
+    invariant @cues_made == @tune.cues.size or @tune.cues[@cues_made].tick >= @ticks
+    invariant identical(some(scene), scene_after(@tune.designs, @tune.cues[..@cues_made], @ticks))
+
+    prove @tune.cues[..@cues_made + 1][..@cues_made] == @tune.cues[..@cues_made]
     scene.make(@tune.cues[@cues_made].move)
     @cues_made += 1
   }

@@ -1,7 +1,7 @@
 // A shelf with the cans that are on it, which is all that decides how the weights will move.
 import ./design { Design }
 import ./move { Move }
-import ./shelf { Shelf, can_count }
+import ./shelf { Shelf, can_count, is_in_tune }
 
 const degrees_per_tip = 10.0
 
@@ -10,6 +10,15 @@ pub type Herd = List<Design> where it.size == can_count
 pub data Scene { designs: Herd, shelf: Shelf = Shelf() }
 
 pub fn Scene.make(edit self, move: Move) {
+  claim @designs
+    == if move is :change(spot, can) {
+      (old @designs).with_item_at(spot, can)
+    } else {
+      old @designs
+    }
+
+  claim if move is :change(_, _) { identical(@shelf, old @shelf) }
+
   match move {
     :flip(spot) => @shelf.flip(spot)
     :tip_left(spot) => @shelf.tip(spot, -degrees_per_tip)
@@ -28,4 +37,13 @@ pub fn Scene.make(edit self, move: Move) {
   }
 }
 
-pub fn Scene.tick(edit self) { @shelf.tick(@designs.map(it => it.parts)) }
+pub fn Scene.tick(edit self) {
+  claim @designs == old @designs
+  claim every spot in 0..can_count { is_in_tune(@shelf.cans[spot], @designs[spot].parts) }
+  claim every spot in 0..can_count {
+    calling = @shelf.cans[spot].call_ticks
+    calling == 0 or calling == old @shelf.cans[spot].call_ticks + 1
+  }
+
+  @shelf.tick(@designs.map(it => it.parts))
+}

@@ -35,6 +35,10 @@ pub fn Tune.add(edit self, move: Move) -> Bool {
   require not @is_full()
   claim result or move is :drag(_, _, _) | :release(_)
 
+  // What has been written down stays as it is.
+  claim @designs == old @designs and @ticks == old @ticks
+  claim @cues == if result { old @cues + [Cue { tick: @ticks, move }] } else { old @cues }
+
   cue = Cue { tick: @ticks, move }
   if not can_follow(@cues, cue) { return false }
   @cues.push(cue)
@@ -43,6 +47,7 @@ pub fn Tune.add(edit self, move: Move) -> Bool {
 
 pub fn Tune.lengthen(edit self) {
   require not @is_full()
+  claim @designs == old @designs and @cues == old @cues and @ticks == old @ticks + 1
 
   @ticks += 1
 }

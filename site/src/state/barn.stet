@@ -40,7 +40,9 @@ pub action take_in(cans: List<Design>) {
   // Until the barn has been read, there's no telling whether it has these cans.
   await until not @records.is_loading
   var kept = List<Design>(), lost = List<Design>()
-  for can in cans {
+  for at, can in cans {
+    invariant store.calls.size == at and lost.is_empty() == (not store returned false)
+
     if await store(can) { kept.push(can) } else { lost.push(can) }
   }
 

@@ -43,6 +43,9 @@ pub fn rename(name: Name) { alter_chosen(Design { ..@chosen, name }) }
 pub fn refit(parts: Parts) { alter_chosen(Design { ..@chosen, parts }) }
 pub fn finish_edit() { @is_mid_edit = false }
 
+// The player's cans are off the shelf while a tune's are on it.
+fn is_locked() -> Bool { play.is_playing }
+
 pub fn note_surprise(can: Design) { @surprises.add(can) }
 
 // Whether the can that's here would go to the barn, if this one took its place.
@@ -57,7 +60,7 @@ pub fn swap_in_all(cans: Herd) {
 }
 
 fn swap(newcomers: [Placed]) {
-  if play.is_playing { return }
+  if is_locked() { return }
 
   // Another tab may have changed these cans, without this one having heard yet.
   @lineup.read_again()
@@ -70,7 +73,7 @@ fn swap(newcomers: [Placed]) {
 
 pub fn undo_edit() {
   var step = List<Placed>()
-  if play.is_playing or not @history.undo(edit step) { return }
+  if is_locked() or not @history.undo(edit step) { return }
   choose(step[0].spot)
   store(step)
 }
@@ -79,7 +82,7 @@ fn alter_chosen(can: Design) { alter([Placed { spot: @chosen_spot, can }]) }
 
 fn alter(wanted: [Placed]) {
   changes = wanted.filter(it => it.can != @designs[it.spot])
-  if play.is_playing or changes.is_empty() { return }
+  if is_locked() or changes.is_empty() { return }
   if not @is_mid_edit {
     @history.record(changes.map(it => Placed { ..it, can: @designs[it.spot] }))
   }

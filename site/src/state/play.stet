@@ -7,6 +7,7 @@ import ../rules/spring { tick_seconds }
 import ../rules/stray
 import ../rules/track { Track }
 import ../rules/voice { tone_of }
+import ./barn
 import ./herd
 import ./speaker
 import ./tunes
@@ -59,6 +60,9 @@ task keep_time {
 }
 
 fn advance(ticks: Int) {
+  // Nothing that a tune does is done to the player's own cans.
+  claim herd.store never called and barn.take_in never called
+
   // A shelf that's in motion moves on by the time that has passed.
   claim Deck.advance.calls.size == if ticks > 0 and not old @deck.is_at_rest() { 1 } else { 0 }
   claim before Deck.advance(_, _, count) { count == ticks }
@@ -85,11 +89,16 @@ fn advance(ticks: Int) {
 }
 
 pub fn record() {
+  claim speaker.hush called
+
   @deck.record(herd.designs)
   speaker.hush()
 }
 
 pub fn start(track: Track) {
+  claim herd.store never called and barn.take_in never called
+  claim speaker.hush called
+
   @deck.play(track.tune)
   @last_played = Billing { id: track.id(), title: track.title(), ticks: track.tune.ticks }
   speaker.hush()
@@ -98,6 +107,9 @@ pub fn start(track: Track) {
 pub fn toggle_loop() { @deck.is_looping = not @deck.is_looping }
 
 pub fn stop() {
+  claim herd.store never called and barn.take_in never called
+  claim if old @is_playing { speaker.hush called }
+
   if @is_playing { speaker.hush() }
   if @deck.stop(herd.designs) is some(tune) { tunes.keep_recording(tune) }
 }

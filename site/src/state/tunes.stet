@@ -86,7 +86,7 @@ fn on_top(track: Track) -> Kept {
 // Lists the tune at once, and returns whether it got to the disk. Like `barn.store`, it writes the
 // record's file itself, because `@records` doesn't say which of its saves has failed.
 fn store(kept: Kept) -> ignorable Bool {
-  claim result == (Storage.set_file returned true)
+  claim if result { Storage.set_file returned true }
   claim if not result { toasts.show(kind: :error) called }
 
   id = kept.track.id()
