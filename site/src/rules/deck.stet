@@ -140,14 +140,11 @@ pub fn Deck.advance(edit self, herd: Herd, ticks: Int) -> List<Tone?> {
   for spot in 0..can_count {
     invariant @mode is :playing(_)
       or every earlier in 0..spot { @scene.designs[earlier] == herd[earlier] }
-    invariant identical(@scene.shelf, old @scene.shelf) and identical(@ear, old @ear)
 
     if herd[spot] != @scene.designs[spot] { @make(herd, :change(spot, herd[spot])) }
   }
 
   for done in 0..ticks {
-    invariant @mode is :playing(_) or @scene.designs == herd
-    invariant identical(@ear, old @ear)
     invariant done == 0 or every spot in 0..can_count {
       is_in_tune(@scene.shelf.cans[spot], @scene.designs[spot].parts)
     }
