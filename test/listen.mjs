@@ -27,8 +27,10 @@ await withTab(process.env.SITE, async (command, address) => {
   }
 
   async function click(label) {
-    const element = `document.querySelector('[aria-label="${label}"]')`
+    const element = `[...document.querySelectorAll("button, [role=button]")]
+      .find(it => (it.ariaLabel ?? it.textContent) === "${label}")`
     await until(`!!${element}`)
+    await read(`${element}.scrollIntoView({ block: "nearest" })`)
     const box = await read(`${element}.getBoundingClientRect().toJSON()`)
     const at = { x: box.x + box.width / 2, y: box.y + box.height / 2, button: "left", clickCount: 1 }
     await command("Input.dispatchMouseEvent", { type: "mousePressed", ...at })
@@ -79,6 +81,35 @@ await withTab(process.env.SITE, async (command, address) => {
   // A reed is told when its weight stops, and isn't just left to time out after 250 ms. A busy
   // machine can hold up any one message, so this goes by the quickest.
   assert(Math.min(...overhangs) < 0.1, `the calls outlasted their weights by ${overhangs} s`)
+
+  // A tune is heard at the pitch that it was played at.
+  await click("Record")
+  await click("Flip Buttercup")
+  await until(isSounding)
+  await until(isSilent)
+  await click("Stop")
+  await read("window.finish = record()")
+  await click("Play Tune 1")
+  await until(isSounding)
+  await until(`${isSilent} && document.querySelector("#stop").disabled`)
+  const replayed = (await read("finish()")).pitches.sort((a, b) => a - b)
+  const top = replayed[Math.floor(0.7 * replayed.length)]
+  assert(Math.abs(top / 132 - 1) < 0.03, `Buttercup's tune plays ${top} Hz`)
+
+  // Stop and Record each end a call at once. Each has three tries, for the same reason as above.
+  for (const [start, end] of [["Play Tune 1", "Stop"], ["Flip Buttercup", "Record"]]) {
+    const tails = []
+    while (tails.length < 3 && !tails.some(tail => tail < 0.1)) {
+      await read("window.finish = record()")
+      await click(start)
+      await until(`${isSounding} && loudest() > 0.05`)
+      await click(end)
+      await until(isSilent)
+      tails.push((await read("finish()")).overhang)
+      if (end === "Record") await click("Stop")
+    }
+    assert(Math.min(...tails) < 0.1, `the calls outlasted ${end} by ${tails} s`)
+  }
 
   // A shake stutters even at ten frames a second.
   await read("frameDelay = 100")

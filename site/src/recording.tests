@@ -148,3 +148,17 @@ test "two tabs that rename, remove and record at once keep each other's work" {
   first.reload()
   for tab in [first, second] { expect titles(tab) == ["Tune 1", "Mine"] }
 }
+
+test "Record and Stop hand each other the focus, and a held key presses just one of them" {
+  tab = open_tab("/")
+  tab.focus("Record")
+  for next in ["Stop", "Record"] {
+    tab.key_down("enter")
+    tab.key_repeat("enter")
+    tab.key_up("enter")
+    expect tab.is_focused(next) and tab.is_enabled(next)
+    tab.press("2")
+  }
+
+  expect titles(tab) == ["Tune 1"]
+}

@@ -1,3 +1,4 @@
+import ./deck { Deck }
 import ./design { Design, first_herd }
 import ./parts { Opening, Parts }
 import ./scene { Herd }
@@ -90,4 +91,22 @@ test "a tune's moves are only those that could be made" {
 
   expect not opens(of_moves([:grab(0), :release(0), :drag(0, 0, 0)]))
   expect not opens(of_moves([:change(0, LooseCan {}), :flip(0)]))
+}
+
+// It has every kind of move. The places were read while it was being recorded, so if this fails, a
+// change to the format or the motion has spoiled the tunes that people have kept and sent.
+test "a link that has already been sent still plays as it did" {
+  code = [
+    "g7QW3zDSbAFGUGlubmVkg65t232J56YC3zAY_ElCdXR0ZXJjdXCEIy-5aRnORvvAMK0YIBh4CkVEb2xseYQjL7lpGc5G",
+    "-8DkNw4YghgtRFpvcnCEIy-5aRnORvvAeFwGGDIUR0JyYW1ibGWEIy-5aRnORvvAyToSGK8YKEpBbWJhc3NhZG9yhCMv",
+    "uWkZzkb7wDCtBxhGGEZGQ2xvdmVyhCMvuWkZzkb7wLg9FhhkDxkaA64CXxjya8GxpgAAwdLnARg9wSA2Ahh6wX4PAxi3",
+    "weErBBj0waUtBRkxAcPPtQUZCzUZpAkZbgHBSL4FGasBwTMtOQQNGegBwFOpGSUCwK9wGWICwPFfGZ8CwiBzAoLfMBj8",
+    "R0JyYW1ibGWEIy-5aRnORvvAyToSGK8YKBmfAsB4kxncAg",
+  ]
+
+  var player = Deck(first_herd)
+  player.play((try from_code(code.join(""))).tune)
+  _ = player.advance(first_herd, 13 * 61)
+  places = player.scene.shelf.cans.map(it => it.works.place)
+  expect places == [617_857, 31_125, 38_206, 37_736, 383_595, 362_870]
 }
