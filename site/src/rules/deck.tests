@@ -75,11 +75,7 @@ fn perform(edit deck: Deck, edit herd: Herd, gesture: Gesture) {
   }
 }
 
-test "a tune is played as it was recorded, whatever the frames, the player's cans or their moves" (
-  steps: List<(Gesture, FrameTicks)>,
-  frames: [FrameTicks; 3],
-  meddling: Move,
-) {
+fn check_replay(steps: [(Gesture, FrameTicks)], frames: [FrameTicks; 3], meddling: Move) {
   var deck = ready(), herd: Herd = first_herd, seen = Map<Int, Scene>()
   for (gesture, ticks) in steps {
     perform(edit deck, edit herd, gesture)
@@ -105,8 +101,25 @@ test "a tune is played as it was recorded, whatever the frames, the player's can
     expect player.scene == scene
   }
 
+  // A tune that ran out of time has the rest of its last frame still to go.
+  for _ in now..made.ticks - 1 { _ = player.advance(with_bess, 1) }
+  expect player.mode is :playing(_)
   expect player.advance(with_bess, 1).all(tone => tone is none)
   expect player.mode is :free and player.scene == Scene { designs: with_bess }
+}
+
+test "a tune is played as it was recorded, whatever the frames, the player's cans or their moves" (
+  steps: List<(Gesture, FrameTicks)>,
+  frames: [FrameTicks; 3],
+  meddling: Move,
+) {
+  set_time_limit(3m)
+  check_replay(steps, frames, meddling)
+}
+
+test "a tune that ran out of time is played as it was recorded" {
+  turns: List<(Gesture, FrameTicks)> = List.filled(199, (Gesture.one(:turn_over), 25))
+  check_replay(turns + [(Gesture.one(:flip(0)), 25)], [1, 1, 1], :turn_over)
 }
 
 fn one_flip(ticks: Int) -> Tune {
