@@ -76,7 +76,8 @@ main > header {
   .shelf-controls > button { flex: 1 1 auto; padding-inline: 0.4rem }
   :is(.shelf-controls, .tunes .buttons) > button svg { display: none }
   .transport { flex-wrap: wrap; gap: 0.2rem 0.35rem; margin-block: 0 0.5rem }
-  .transport > button { flex: 1 1 auto }
+  .transport > button { flex: 1 1 auto; padding-inline: 0.4rem }
+  #play { width: 5rem }
   .readout { flex-basis: 100%; padding-inline: 0.75rem }
   .tilt { flex-grow: 1 }
   .workshop { overflow: visible }

@@ -37,6 +37,32 @@ pub fn record_a_tap(tab: BrowserTab) {
   wait(100ms)
 }
 
+// Dolly is flipped after 4 seconds, in a tune of 6.
+pub fn record_late_lamb(tab: BrowserTab) {
+  tab.click("Record")
+  tab.click("Tidy up")
+  wait(4s)
+  tab.click("Flip Dolly")
+  wait(2s)
+  tab.click("Stop")
+  wait(100ms)
+}
+
+// Waits until just after that, to see that she hadn't moved just before.
+pub fn dolly_flips_in(tab: BrowserTab, time: Duration) -> Bool {
+  wait(time - 60ms)
+  was_still = is_upright_and_silent(tab)
+  wait(120ms)
+  was_still and tab.attribute(css("#spot-2 .turning"), "transform") != "rotate(0.0)"
+}
+
+pub fn link_to(tab: BrowserTab, title: Str) -> Text {
+  tab.click("Copy link to {title}")
+  (site, some(tune)) = (tab.copied() else "").cut('#') else panic("no tune was copied")
+  expect site.ends_with("/") and site.size < 100
+  "/#{tune}"
+}
+
 pub fn readout(tab: BrowserTab) -> List<Text> { tab.texts(css(".readout > :not(progress)")) }
 
 pub fn is_upright_and_silent(tab: BrowserTab) -> Bool {

@@ -11,7 +11,7 @@ fn overlap(one: BoundingBox, other: BoundingBox) -> Bool {
     and other.y < one.y + one.height
 }
 
-test "the shelf, its buttons, Record and Stop are in view together, and notices keep clear" {
+test "the shelf, its buttons, Record, Stop and Play are in view together, and notices keep clear" {
   set_time_limit(3m)
   (width, height, is_phone) = each((1280, 800, false), (390, 844, true), (844, 390, true))
   tab = open_blank_tab()
@@ -25,14 +25,14 @@ test "the shelf, its buttons, Record and Stop are in view together, and notices 
   for _ in 0..5 { record_a_tap(tab) }
   expect tab.count(css("[data-kind=error]")) == 5 and not tab.overflows_horizontally(css("html"))
   boxes = tab.bounding_boxes(css(".frame, .shelf-controls :is(button, input), .transport button"))
-  expect boxes.size == 9
+  expect boxes.size == 10
   for at, box in boxes {
     expect 0.0 <= box.x and box.x + box.width <= F64(width)
     expect 0.0 <= box.y and box.y + box.height <= F64(height)
     expect not boxes[..at].any(other => overlap(box, other))
   }
 
-  for target in [css("h1"), "Sound", "Stop"] {
+  for target in [css("h1"), "Sound", "Stop", "Play"] {
     expect not overlap(tab.bounding_box(css(".toasts")), tab.bounding_box(target))
   }
 }

@@ -2,17 +2,10 @@
 import bytes
 import codec
 import test_tabs { BrowserTab, css, open_tab, wait }
-import ./helpers { NoAudio, name_field, readout, record_a_tap, record_duet, titles }
+import ./helpers { NoAudio, link_to, name_field, readout, record_a_tap, record_duet, titles }
 import ./state/speaker
 
 with test_tabs, speaker.AudioDevice = NoAudio {}
-
-fn link_to(tab: BrowserTab, title: Str) -> Text {
-  tab.click("Copy link to {title}")
-  (site, some(tune)) = (tab.copied() else "").cut('#') else panic("no tune was copied")
-  expect site.ends_with("/") and site.size < 100
-  "/#{tune}"
-}
 
 fn link_to_duet() -> Text {
   tab = open_tab("/")

@@ -30,6 +30,10 @@
 .bubble path { fill: #fff; stroke: var(--ink); stroke-width: 3; stroke-linejoin: round }
 .bubble.fading { opacity: 0; transition: opacity 0.3s 0.7s }
 
+/* While a tune stands still, so does the whole picture. */
+.frozen .bubble.fading { opacity: 1; transition: none }
+.frozen .cutaway.sounding .reed { animation: none }
+
 .shelf-controls {
   display: flex;
   flex-flow: row wrap;

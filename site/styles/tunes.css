@@ -2,7 +2,10 @@
 .transport { display: flex; align-items: center; justify-content: center; gap: 0.5rem; margin-top: 0.6rem }
 .transport > button { flex: none }
 #record svg { color: #b8402c; fill: currentColor }
-#stop svg { fill: currentColor }
+:is(#stop, #play) svg { fill: currentColor }
+
+/* It's as wide for Play as for Pause, so that the buttons don't move. */
+#play { width: 6.25rem }
 
 /* Its size is fixed, so that the buttons don't move when it changes. */
 .readout {

@@ -31,8 +31,13 @@ pub type Deck {
 
 pub fn Deck.new(herd: Herd) -> Deck { Deck { scene: Scene { designs: herd } } }
 
+// Whether a tune is standing still, with its weights wherever they had got to.
+pub fn Deck.is_frozen(self) -> Bool { @mode is :playing(playback) and playback.is_paused }
+
 // A tune's time goes on while its cans are still.
-pub fn Deck.is_at_rest(self) -> Bool { @mode is :free | :ready and @scene.shelf.is_at_rest() }
+pub fn Deck.is_at_rest(self) -> Bool {
+  @is_frozen() or (@mode is :free | :ready and @scene.shelf.is_at_rest())
+}
 
 pub fn Deck.record(edit self, herd: Herd) {
   claim if old @mode is :free {
@@ -56,6 +61,10 @@ pub fn Deck.play(edit self, take tune: Tune) {
   if @mode is not :free | :playing(_) { return }
   @scene = Scene { designs: tune.designs }
   @mode = :playing(Playback(tune))
+}
+
+pub fn Deck.set_paused(edit self, is_paused: Bool) {
+  if edit @mode is :playing(playback) { playback.is_paused = is_paused }
 }
 
 // Returns the tune that was being recorded, if there was a move.
@@ -100,6 +109,7 @@ pub fn Deck.make(edit self, herd: Herd, move: Move) {
 // Moves on by one frame, and returns what each can should sound like until the next.
 pub fn Deck.advance(edit self, herd: Herd, ticks: Int) -> List<Tone?> {
   require ticks > 0
+  proved require not @is_frozen()
   claim result.size == can_count
   claim @mode is :playing(_) or @scene.designs == herd
 

@@ -2,7 +2,12 @@
 import ./scene { Scene }
 import ./tune { Tune, scene_after }
 
-pub type Playback { pub readonly tune: Tune, pub readonly ticks: Int = 0, cues_made: Int = 0 }
+pub type Playback {
+  pub readonly tune: Tune,
+  pub readonly ticks: Int = 0,
+  cues_made: Int = 0,
+  pub is_paused: Bool = false,
+}
   // The cues that have been made are just those of the ticks that have passed.
   claim @ticks >= 0 and 0 <= @cues_made <= @tune.cues.size
   claim @cues_made == 0 or @tune.cues[@cues_made - 1].tick < @ticks

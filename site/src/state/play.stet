@@ -17,8 +17,12 @@ pub live toy = @deck.scene.shelf
 
 pub live is_ready = @deck.mode is :ready
 pub live is_recording = @deck.mode is :ready | :recording(_) | :recorded(_)
-pub live is_playing = @deck.mode is :playing(_)
 pub live is_looping = @deck.is_looping
+
+// A tune that's paused still counts as playing.
+pub live is_playing = @deck.mode is :playing(_)
+pub live is_paused = @deck.mode is :playing(playback) and playback.is_paused
+pub live is_frozen = @deck.is_frozen()
 
 // The cans that are on show, which are a tune's own while it's playing.
 pub live designs = if @is_playing { @deck.scene.designs } else { herd.designs }
@@ -103,6 +107,13 @@ pub fn start(track: Track) {
   @last_played = Billing { id: track.id(), title: track.title(), ticks: track.tune.ticks }
   speaker.hush()
 }
+
+pub fn pause() {
+  @deck.set_paused(true)
+  speaker.hush()
+}
+
+pub fn carry_on() { @deck.set_paused(false) }
 
 pub fn toggle_loop() { @deck.is_looping = not @deck.is_looping }
 

@@ -17,6 +17,7 @@ pub view Stage() {
 
   <svg
     class="stage"
+    class.frozen={play.is_frozen}
     viewBox="{-stage_width / 2.0} {-stage_height / 2.0} {stage_width} {stage_height}"
     role="group"
     aria-label="The shelf"

@@ -1,4 +1,4 @@
-// Record and Stop, and how far the tune has got.
+// Record, Stop and Play, and how far the tune has got.
 import icons { Icon }
 import ../rules/tune { longest_tune_ticks }
 import ../state/play
@@ -30,6 +30,7 @@ pub view Transport() {
     >
       <Icon name={icons.square}/>"Stop"
     </button>
+    <PlayOrPause/>
     <button aria-pressed={play.is_looping} on.click={play.toggle_loop()}>
       <Icon name={icons.repeat}/>"Loop"
     </button>
@@ -47,6 +48,29 @@ pub view Transport() {
       }
     </div>
   </div>
+}
+
+// It's one button whichever it reads, so that it keeps the focus.
+view PlayOrPause() {
+  live can_pause = play.is_playing and not play.is_paused
+
+  fn press() {
+    if @can_pause {
+      play.pause()
+    } else if play.is_paused {
+      play.carry_on()
+    } else if tunes.rows.first() is some(newest) {
+      play.start(newest.track)
+    }
+  }
+
+  <button
+    id="play"
+    disabled={play.is_recording or (not play.is_playing and tunes.rows.is_empty())}
+    on.click={press()}
+  >
+    if @can_pause { <Icon name={icons.pause}/>"Pause" } else { <Icon name={icons.play}/>"Play" }
+  </button>
 }
 
 view Progress(label: Str, ticks: Int, length: Int) {
