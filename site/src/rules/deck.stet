@@ -53,7 +53,7 @@ pub fn Deck.record(edit self, herd: Herd) {
 
 pub fn Deck.play(edit self, take tune: Tune) {
   claim if old @mode is :free | :playing(_) {
-    @mode is :playing(playback) and playback.tune == old tune and playback.ticks == 0
+    @mode is :playing(playback) and playback.tune == old tune and playback.ticks() == 0
   } else {
     identical(self, old self)
   }
@@ -65,6 +65,22 @@ pub fn Deck.play(edit self, take tune: Tune) {
 
 pub fn Deck.set_paused(edit self, is_paused: Bool) {
   if edit @mode is :playing(playback) { playback.is_paused = is_paused }
+}
+
+// Goes no further than the tune's ends.
+pub fn Deck.go_to(edit self, ticks: Int) {
+  if edit @mode is :playing(playback) {
+    @scene = playback.go_to(ticks.clamp(0, playback.tune.ticks))
+  }
+}
+
+pub fn Deck.can_look_ahead(self) -> Bool {
+  @mode is :playing(playback) and playback.lacks_bookmarks()
+}
+
+// Does a little of `go_to`'s work ahead of time.
+pub fn Deck.look_ahead(edit self) {
+  if edit @mode is :playing(playback) { playback.add_bookmark() }
 }
 
 // Returns the tune that was being recorded, if there was a move.
@@ -185,7 +201,7 @@ fn Deck.tick(edit self, herd: Herd) {
 
   // A tune ends where its recording did, and leaves the player's own cans upright and still.
   claim if old @mode is :playing(playback) {
-    runs_out = playback.ticks + 1 >= playback.tune.ticks and not @is_looping
+    runs_out = playback.ticks() + 1 >= playback.tune.ticks and not @is_looping
     if runs_out {
       @mode is :free and identical(@scene, Scene { designs: herd })
     } else {

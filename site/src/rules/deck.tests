@@ -129,6 +129,102 @@ fn one_flip(ticks: Int) -> Tune {
   deck.stop(first_herd) else panic("a flip is a move")
 }
 
+// It's long enough to have several bookmarks.
+fn tune_of(gestures: [Gesture; 4], gap: u8) -> Tune {
+  var deck = ready(), herd: Herd = first_herd
+  deck.make(herd, :stampede)
+  for gesture in gestures {
+    _ = deck.advance(herd, 125 + Int(gap))
+    perform(edit deck, edit herd, gesture)
+  }
+
+  _ = deck.advance(herd, 125)
+  deck.stop(herd) else panic("a stampede is a move")
+}
+
+// The plain way to get to a time, which uses none of the deck's code.
+fn from_the_start(played: Tune, ticks: Int) -> Scene {
+  var scene = Scene { designs: played.designs }
+  for now in 0..ticks {
+    for cue in played.cues {
+      if cue.tick == now { scene.make(cue.move) }
+    }
+
+    scene.tick()
+  }
+
+  scene
+}
+
+test "going to any times, in any order, gives what playing from the start would" (
+  gestures: [Gesture; 4],
+  gap: u8,
+  jumps: [(u16, Bool); 4],
+) {
+  set_time_limit(3m)
+  played = tune_of(gestures, gap)
+  var deck = Deck(with_bess)
+  deck.play(played)
+  for (drawn, looks_ahead) in jumps {
+    if looks_ahead and deck.can_look_ahead() { deck.look_ahead() }
+    ticks = Int(drawn) * 37 % (played.ticks - 10)
+    deck.go_to(ticks)
+    expect deck.scene == from_the_start(played, ticks)
+    _ = deck.advance(with_bess, 10)
+    expect deck.scene == from_the_start(played, ticks + 10)
+  }
+
+  expect deck.mode is :playing(playback) and playback.tune == played
+}
+
+test "a move or a change that falls right on a bookmark is made once" {
+  played = tune_of([:one(:flip(1)), :one(:change(0, bess)), :one(:tip_left(2)), :one(:rock)], 125)
+  var deck = Deck(first_herd)
+  deck.play(played)
+  for ticks in [1125, 751, 750, 749, 501, 500, 250, 251, 0, 1] {
+    deck.go_to(ticks)
+    expect deck.scene == from_the_start(played, ticks)
+  }
+}
+
+test "looking ahead comes to an end, and doesn't move the tune" {
+  (length, looks) = each((0, 0), (249, 0), (250, 1), (1100, 4))
+  var deck = Deck(first_herd)
+  deck.play(one_flip(length))
+  for _ in 0..looks {
+    expect deck.can_look_ahead()
+    deck.look_ahead()
+  }
+
+  expect not deck.can_look_ahead() and deck.scene == Scene { designs: first_herd }
+  expect deck.mode is :playing(playback) and playback.ticks() == 0
+}
+
+test "a tune goes no further than its ends, and playing on from the end is running out" {
+  (length, is_looping) = (each(0, 250, 333), each(false, true))
+  var deck = Deck(with_bess)
+  deck.is_looping = is_looping
+  deck.play(one_flip(length))
+  for (wanted, reached) in [(-1, 0), (length + 250, length)] {
+    deck.go_to(wanted)
+    expect deck.mode is :playing(playback) and playback.ticks() == reached
+  }
+
+  _ = deck.advance(with_bess, 1)
+  expect (deck.mode is :playing(playback) and playback.ticks() == 0) == is_looping
+  expect deck.scene == Scene { designs: if is_looping { first_herd } else { with_bess } }
+}
+
+test "a recording can't be paused or moved about in" {
+  var deck = ready()
+  deck.make(first_herd, :flip(0))
+  _ = deck.advance(first_herd, 100)
+  before = deck
+  deck.set_paused(true)
+  deck.go_to(50)
+  expect deck == before
+}
+
 test "a loop keeps time, even if the tune is shorter than a frame" {
   length = each(0, 1, 10, 333)
   var deck = Deck(with_bess)

@@ -34,7 +34,7 @@ pub live now_playing = if @is_playing { @last_played } else { none }
 
 pub live tune_ticks = match @deck.mode {
   :recording(tune) | :recorded(tune) => tune.ticks
-  :playing(playback) => playback.ticks
+  :playing(playback) => playback.ticks()
   :free | :ready => 0
 }
 
