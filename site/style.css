@@ -75,10 +75,10 @@ main > header {
   .shelf-controls { gap: 0.5rem 0.35rem; margin-block: 0.3rem 0.6rem }
   .shelf-controls > button { flex: 1 1 auto; padding-inline: 0.4rem }
   :is(.shelf-controls, .tunes .buttons) > button svg { display: none }
-  .transport { flex-wrap: wrap; gap: 0.2rem 0.35rem; margin-block: 0 0.5rem }
-  .transport > button { flex: 1 1 auto; padding-inline: 0.4rem }
-  #play { width: 5rem }
-  .readout { flex-basis: 100%; padding-inline: 0.75rem }
+  .transport { gap: 0.3rem 0.35rem; margin-block: 0 0.1rem }
+  .transport > button { flex: 1 1 auto; gap: 0.25rem; padding-inline: 0.25rem; font-size: 0.875rem }
+  #play { width: 4.75rem }
+  .readout { flex-basis: 100%; max-width: none }
   .tilt { flex-grow: 1 }
   .workshop { overflow: visible }
 }
@@ -86,6 +86,9 @@ main > header {
 /* On a phone, the cans stay in sight while their parts are being changed. */
 @media (max-width: 56rem) and (orientation: portrait) {
   html { scroll-padding-top: 45dvh }
+
+  /* Here the bar is below Stop, and notices keep clear of that too. */
+  .toasts { max-height: clamp(4.5rem, 100dvh - 37.5rem, 30dvh) !important }
 
   .stage {
     position: sticky;

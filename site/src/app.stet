@@ -19,7 +19,7 @@ import ./views/tune_offer { TuneOffer }
 // No handler can go around the claims of `play.advance`, to move a weight or to sound a tone.
 claim never uses Deck.advance except [play.advance]
 claim never uses speaker.send except [play.advance]
-claim never uses speaker.hush except [play.record, play.start, play.pause, play.stop]
+claim never uses speaker.hush except [play.record, play.start, play.pause, play.hold, play.go_to, play.stop]
 
 // While a tune plays, nothing here changes the player's cans or sends one to the barn.
 claim before herd.store(_) { herd.is_locked returned false }

@@ -63,7 +63,7 @@ pub fn link_to(tab: BrowserTab, title: Str) -> Text {
   "/#{tune}"
 }
 
-pub fn readout(tab: BrowserTab) -> List<Text> { tab.texts(css(".readout > :not(progress)")) }
+pub fn readout(tab: BrowserTab) -> List<Text> { tab.texts(css(".readout > :not(.bar)")) }
 
 pub fn is_upright_and_silent(tab: BrowserTab) -> Bool {
   tab.count(css(`.turning[transform="rotate(0.0)"]`)) == 6

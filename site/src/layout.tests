@@ -37,6 +37,32 @@ test "the shelf, its buttons, Record, Stop and Play are in view together, and no
   }
 }
 
+test "Pause and the bar are in view with the shelf, and the bar is as tall as a thumb" {
+  set_time_limit(3m)
+  (width, height, is_phone) = each((1280, 800, false), (390, 844, true), (844, 390, true))
+  tab = open_blank_tab()
+  if is_phone { tab.add_touch_screen() }
+  tab.resize(width, height)
+  tab.visit("/")
+  tab.set_frame_rate(2)
+  tab.set_storage_full(true)
+  for _ in 0..3 { record_a_tap(tab) }
+  buttons = tab.bounding_boxes(css(".transport button"))
+  tab.click("Play")
+  expect tab.bounding_boxes(css(".transport button")) == buttons
+  boxes = tab.bounding_boxes(css(".frame, .transport button, #time-bar"))
+  expect boxes.size == 6
+  for at, box in boxes {
+    expect 0.0 <= box.x and box.x + box.width <= F64(width)
+    expect 0.0 <= box.y and box.y + box.height <= F64(height)
+    expect not boxes[..at].any(other => overlap(box, other))
+  }
+
+  bar = tab.bounding_box("Progress")
+  expect bar.height >= 44.0 and bar.width >= 300.0
+  expect not overlap(tab.bounding_box(css(".toasts")), bar)
+}
+
 test "the chart's label is clear of the curve, even the tallest" {
   set_time_limit(2m)
   tab = open_tab("/")

@@ -62,7 +62,7 @@
   flex-wrap: wrap;
   justify-content: center;
   gap: 0.2rem 1.2rem;
-  margin: 0.8rem 0 0;
+  margin: 0.35rem 0 0;
   color: #c5dcd2;
   font-size: 0.8rem;
 

@@ -32,7 +32,7 @@ pub type Deck {
 pub fn Deck.new(herd: Herd) -> Deck { Deck { scene: Scene { designs: herd } } }
 
 // Whether a tune is standing still, with its weights wherever they had got to.
-pub fn Deck.is_frozen(self) -> Bool { @mode is :playing(playback) and playback.is_paused }
+pub fn Deck.is_frozen(self) -> Bool { @mode is :playing(playback) and (playback.is_paused or playback.is_held) }
 
 // A tune's time goes on while its cans are still.
 pub fn Deck.is_at_rest(self) -> Bool {
@@ -60,11 +60,19 @@ pub fn Deck.play(edit self, take tune: Tune) {
 
   if @mode is not :free | :playing(_) { return }
   @scene = Scene { designs: tune.designs }
+
+  // One hand may start a tune while the other is still on the bar.
+  is_held = @mode is :playing(last) and last.is_held
   @mode = :playing(Playback(tune))
+  @set_held(is_held)
 }
 
 pub fn Deck.set_paused(edit self, is_paused: Bool) {
   if edit @mode is :playing(playback) { playback.is_paused = is_paused }
+}
+
+pub fn Deck.set_held(edit self, is_held: Bool) {
+  if edit @mode is :playing(playback) { playback.is_held = is_held }
 }
 
 // Goes no further than the tune's ends.

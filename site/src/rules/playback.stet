@@ -51,6 +51,8 @@ pub type Playback {
   position: Position = Position {},
   bookmarks: List<Bookmark>,
   pub is_paused: Bool = false,
+  // A hand is on the bar.
+  pub is_held: Bool = false,
 }
   claim @position.is_in(@tune)
 

@@ -60,6 +60,7 @@ task keep_time {
     unspent -= ticks * tick_seconds
     advance(ticks.to_int_clamped())
     if @deck.mode is :recorded(_) { stop() }
+    if @deck.can_look_ahead() { @deck.look_ahead() }
   }
 }
 
@@ -114,6 +115,19 @@ pub fn pause() {
 }
 
 pub fn carry_on() { @deck.set_paused(false) }
+
+pub fn hold() {
+  @deck.set_held(true)
+  speaker.hush()
+}
+
+pub fn let_go() { @deck.set_held(false) }
+
+// The silence keeps a call from running into the one that's jumped to.
+pub fn go_to(ticks: Int) {
+  @deck.go_to(ticks)
+  speaker.hush()
+}
 
 pub fn toggle_loop() { @deck.is_looping = not @deck.is_looping }
 

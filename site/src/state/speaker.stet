@@ -65,8 +65,8 @@ pub fn send(take tones: List<Tone?>) {
   @unsent = tones
 }
 
-// For when the cans are stood upright all at once, and there's no frame to say that they've
-// stopped.
+// For when the cans are stood upright all at once, or a tune is halted or moved, and there's no
+// frame to say that they've stopped.
 pub fn hush() {
   claim identical(@unsent, some(List.filled(can_count, none)))
 

@@ -3,6 +3,7 @@ import icons { Icon }
 import ../rules/tune { longest_tune_ticks }
 import ../state/play
 import ../state/tunes
+import ./time_bar { TimeBar }
 import ./tune_list { seconds }
 
 pub view Transport() {
@@ -37,10 +38,14 @@ pub view Transport() {
     <div class="readout">
       if play.now_playing is some(billing) {
         title = tunes.title_of(billing.id) else billing.title
-        <Progress label={title} ticks={play.tune_ticks} length={billing.ticks}/>
+        <Caption label={title} ticks={play.tune_ticks} length={billing.ticks}/>
+        <TimeBar ticks={play.tune_ticks} length={billing.ticks}/>
       } else if play.is_recording {
         label = if play.is_ready { "Make a move" } else { "Recording" }
-        <Progress label={label} ticks={play.tune_ticks} length={longest_tune_ticks}/>
+        <Caption label={label} ticks={play.tune_ticks} length={longest_tune_ticks}/>
+        <div class="bar">
+          <progress aria-label="Progress" value={play.tune_ticks} max={longest_tune_ticks}></progress>
+        </div>
       } else if tunes.rows.first() is some(newest) {
         <small>"Your newest tune is {newest.track.title()}."</small>
       } else {
@@ -73,8 +78,7 @@ view PlayOrPause() {
   </button>
 }
 
-view Progress(label: Str, ticks: Int, length: Int) {
+view Caption(label: Str, ticks: Int, length: Int) {
   <b>{label}</b>
   <span class="number">"{seconds(ticks)} of {seconds(length)} s"</span>
-  <progress aria-label="Progress" value={ticks} max={length}></progress>
 }
