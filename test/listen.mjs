@@ -26,16 +26,19 @@ await withTab(process.env.SITE, async (command, address) => {
     }
   }
 
-  async function click(label) {
-    const element = `[...document.querySelectorAll("button, [role=button]")]
+  // Presses the middle of a control, and returns a function that lets go.
+  async function press(label) {
+    const element = `[...document.querySelectorAll("button, [role=button], [role=slider]")]
       .find(it => (it.ariaLabel ?? it.textContent) === "${label}")`
     await until(`!!${element}`)
     await read(`${element}.scrollIntoView({ block: "nearest" })`)
     const box = await read(`${element}.getBoundingClientRect().toJSON()`)
     const at = { x: box.x + box.width / 2, y: box.y + box.height / 2, button: "left", clickCount: 1 }
     await command("Input.dispatchMouseEvent", { type: "mousePressed", ...at })
-    await command("Input.dispatchMouseEvent", { type: "mouseReleased", ...at })
+    return () => command("Input.dispatchMouseEvent", { type: "mouseReleased", ...at })
   }
+
+  const click = async label => (await press(label))()
 
   const isSounding = "!!document.querySelector('.sounding')"
   const isSilent = `!${isSounding} && loudest() === 0`
@@ -110,6 +113,30 @@ await withTab(process.env.SITE, async (command, address) => {
     }
     assert(Math.min(...tails) < 0.1, `the calls outlasted ${end} by ${tails} s`)
   }
+
+  // A call that's paused or held is silent, and is heard again when the tune carries on. The tune is
+  // nearly all one call, and it loops, so that a slow machine can't miss it.
+  await click("Loop")
+  await click("Record")
+  await click("Flip Buttercup")
+  await until("document.querySelector('progress').value > 300")
+  await click("Stop")
+  await click("Play Tune 2")
+  const pause = async () => {
+    await click("Pause")
+    return () => click("Play")
+  }
+  for (const halt of [pause, () => press("Progress")]) {
+    await until(`${isSounding} && loudest() > 0.05`)
+    const carryOn = await halt()
+    await until("loudest() === 0")
+    await sleep(500)
+    assert.equal(await read("loudest()"), 0)
+    await carryOn()
+    await until("loudest() > 0.05")
+  }
+  await click("Stop")
+  await until(isSilent)
 
   // A shake stutters even at ten frames a second.
   await read("frameDelay = 100")

@@ -1,6 +1,6 @@
 #!/usr/bin/env node
 // Records a minute of six fingers dragging, and plays it from its link, on a host that refuses long
-// requests and in a browser whose Math gives other answers.
+// requests and in a browser whose Math gives other answers. Then it drags the bar about in it.
 import assert from "node:assert/strict"
 import { evaluate, until, withTab } from "./support/chromium.mjs"
 
@@ -67,6 +67,28 @@ async function playAt15FramesASecond() {
   return seen
 }
 
+async function dragTheBarTo(ticks) {
+  const seen = {}, delays = []
+  press("Play it")
+  await frame(0)
+  const bar = document.querySelector("[role=slider]"), { x, width } = bar.getBoundingClientRect()
+  const point = (type, tick) =>
+    bar.dispatchEvent(new PointerEvent(type, { bubbles: true, clientX: x + width * tick / 15000 }))
+  point("pointerdown", 0)
+  for (const tick of ticks) {
+    const start = performance.now()
+    point("pointermove", tick)
+    delays.push(performance.now() - start)
+    await frame(1000 / 60)
+    note(seen)
+  }
+  point("pointerup", 0)
+  press("Stop")
+  return { seen, delays }
+}
+
+const median = numbers => numbers.toSorted((a, b) => a - b)[numbers.length >> 1]
+
 async function open(command, url, scripts) {
   await command("Page.enable")
   for (const script of scripts) await command("Page.addScriptToEvaluateOnNewDocument", { source: `(${script})()` })
@@ -91,6 +113,16 @@ await withTab(process.env.SITE, async (command, address) => {
   const both = Object.keys(played).filter(tick => tick in recorded)
   assert(new Set(both.map(tick => played[tick])).size > 500, `only ${both.length} moments were drawn by both`)
   for (const tick of both) assert.equal(played[tick], recorded[tick], `at tick ${tick}`)
+
+  // The bar goes straight to the end, and then backward all the way.
+  const stops = Object.keys(recorded).filter((_, at) => at % 47 === 0).reverse()
+  const { seen, delays } = await evaluate(command, `(${dragTheBarTo})([${stops}])`)
+  assert(stops.length > 70)
+  for (const tick of stops) assert.equal(seen[tick], recorded[tick], `dragged to tick ${tick}`)
+
+  // Machines differ, so the tune's last seconds are only compared with its first.
+  const [late, early] = [median(delays.slice(0, 11)), median(delays.slice(-11))]
+  assert(late < 5 * early + 2, `a step back takes ${late} ms near the end, and ${early} near the start`)
 
   await until(command, "press('Keep it')")
   await until(command, "!!document.querySelector('[data-kind=success]')")
