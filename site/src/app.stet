@@ -19,7 +19,20 @@ import ./views/tune_offer { TuneOffer }
 // No handler can go around the claims of `play.advance`, to move a weight or to sound a tone.
 claim never uses Deck.advance except [play.advance]
 claim never uses speaker.send except [play.advance]
-claim never uses speaker.hush except [play.record, play.start, play.pause, play.hold, play.go_to, play.stop]
+
+claim never uses speaker.hush except [
+  play.record,
+  play.start,
+  play.pause,
+  play.hold,
+  play.go_to,
+  play.stop,
+]
+
+// Nor can one halt a tune without silencing it, or move a paused one except through `play.go_to`.
+claim never uses Deck.set_paused except [play.pause, play.carry_on]
+claim never uses Deck.set_held except [play.hold, play.let_go, play.start]
+claim never uses Deck.go_to except [play.go_to]
 
 // While a tune plays, nothing here changes the player's cans or sends one to the barn.
 claim before herd.store(_) { herd.is_locked returned false }

@@ -31,8 +31,11 @@ pub type Deck {
 
 pub fn Deck.new(herd: Herd) -> Deck { Deck { scene: Scene { designs: herd } } }
 
+pub fn Deck.is_paused(self) -> Bool { @mode is :playing(playback) and playback.is_paused }
+fn Deck.is_held(self) -> Bool { @mode is :playing(playback) and playback.is_held }
+
 // Whether a tune is standing still, with its weights wherever they had got to.
-pub fn Deck.is_frozen(self) -> Bool { @mode is :playing(playback) and (playback.is_paused or playback.is_held) }
+pub fn Deck.is_frozen(self) -> Bool { @is_paused() or @is_held() }
 
 // A tune's time goes on while its cans are still.
 pub fn Deck.is_at_rest(self) -> Bool {
@@ -53,30 +56,58 @@ pub fn Deck.record(edit self, herd: Herd) {
 
 pub fn Deck.play(edit self, take tune: Tune) {
   claim if old @mode is :free | :playing(_) {
-    @mode is :playing(playback) and playback.tune == old tune and playback.ticks() == 0
+    @mode is :playing(playback)
+      and playback.tune == old tune
+      and playback.ticks() == 0
+      and not playback.is_paused
   } else {
     identical(self, old self)
   }
 
   if @mode is not :free | :playing(_) { return }
-  @scene = Scene { designs: tune.designs }
 
   // One hand may start a tune while the other is still on the bar.
-  is_held = @mode is :playing(last) and last.is_held
+  is_held = @is_held()
+  @scene = Scene { designs: tune.designs }
   @mode = :playing(Playback(tune))
   @set_held(is_held)
 }
 
+// Nothing has moved, and a tune that was playing is unchanged and at the same time.
+spec fn Deck.stays_as(self, was: Deck) -> Bool {
+  identical(@scene, was.scene)
+    and if was.mode is :playing(before) {
+      @mode is :playing(now) and identical(now.tune, before.tune) and now.ticks() == before.ticks()
+    } else {
+      identical(self, was)
+    }
+}
+
 pub fn Deck.set_paused(edit self, is_paused: Bool) {
+  claim @stays_as(old self) and @is_held() == old @is_held()
+  claim if @mode is :playing(_) { @is_paused() == is_paused }
+
   if edit @mode is :playing(playback) { playback.is_paused = is_paused }
 }
 
 pub fn Deck.set_held(edit self, is_held: Bool) {
+  claim @stays_as(old self) and @is_paused() == old @is_paused()
+  claim if @mode is :playing(_) { @is_held() == is_held }
+
   if edit @mode is :playing(playback) { playback.is_held = is_held }
 }
 
 // Goes no further than the tune's ends.
 pub fn Deck.go_to(edit self, ticks: Int) {
+  claim @is_paused() == old @is_paused() and @is_held() == old @is_held()
+  claim if old @mode is :playing(before) {
+    @mode is :playing(now)
+      and identical(now.tune, before.tune)
+      and now.ticks() == min(max(ticks, 0), before.tune.ticks)
+  } else {
+    identical(self, old self)
+  }
+
   if edit @mode is :playing(playback) {
     @scene = playback.go_to(ticks.clamp(0, playback.tune.ticks))
   }
@@ -88,6 +119,8 @@ pub fn Deck.can_look_ahead(self) -> Bool {
 
 // Does a little of `go_to`'s work ahead of time.
 pub fn Deck.look_ahead(edit self) {
+  claim @stays_as(old self) and @is_paused() == old @is_paused() and @is_held() == old @is_held()
+
   if edit @mode is :playing(playback) { playback.add_bookmark() }
 }
 

@@ -14,7 +14,8 @@ spec fn Position.is_in(self, tune: Tune) -> Bool {
 }
 
 spec fn Position.shows(self, tune: Tune, scene: Scene) -> Bool {
-  @is_in(tune) and identical(some(scene), scene_after(tune.designs, tune.cues[..@cues_made], @ticks))
+  @is_in(tune)
+    and identical(some(scene), scene_after(tune.designs, tune.cues[..@cues_made], @ticks))
 }
 
 fn Position.tick(edit self, tune: Tune, edit scene: Scene) {
@@ -42,7 +43,15 @@ fn Position.tick(edit self, tune: Tune, edit scene: Scene) {
 data Bookmark { position: Position = Position {}, scene: Scene }
 
 fn Bookmark.played_to(take self, tune: Tune, ticks: Int) -> Bookmark {
-  while @position.ticks < ticks { @position.tick(tune, edit @scene) }
+  proved require @position.shows(tune, @scene) and @position.ticks <= ticks
+  claim result.position.shows(tune, result.scene) and result.position.ticks == ticks
+
+  while @position.ticks < ticks {
+    invariant @position.shows(tune, @scene) and @position.ticks <= ticks
+
+    @position.tick(tune, edit @scene)
+  }
+
   self
 }
 
@@ -54,7 +63,11 @@ pub type Playback {
   // A hand is on the bar.
   pub is_held: Bool = false,
 }
-  claim @position.is_in(@tune)
+  claim @position.is_in(@tune) and @bookmarks.size > 0
+  // No bookmark is ever out of date.
+  claim every second, mark in @bookmarks {
+    mark.position.ticks == second * ticks_per_second and mark.position.shows(@tune, mark.scene)
+  }
 
 pub fn Playback.new(take tune: Tune) -> Playback {
   start = Bookmark { scene: Scene { designs: tune.designs } }
@@ -87,6 +100,8 @@ pub fn Playback.add_bookmark(edit self) {
 // Returns the scene at that time.
 pub fn Playback.go_to(edit self, ticks: Int) -> Scene {
   require 0 <= ticks <= @tune.ticks
+  claim @ticks() == ticks and @has_reached(result)
+  claim identical(@tune, old @tune) and @is_paused == old @is_paused and @is_held == old @is_held
 
   second = ticks / ticks_per_second
   while @bookmarks.size <= second { @add_bookmark() }

@@ -21,7 +21,7 @@ pub live is_looping = @deck.is_looping
 
 // A tune that's paused still counts as playing.
 pub live is_playing = @deck.mode is :playing(_)
-pub live is_paused = @deck.mode is :playing(playback) and playback.is_paused
+pub live is_paused = @deck.is_paused()
 pub live is_frozen = @deck.is_frozen()
 
 // The cans that are on show, which are a tune's own while it's playing.
@@ -72,6 +72,9 @@ fn advance(ticks: Int) {
   claim Deck.advance.calls.size == if ticks > 0 and not old @deck.is_at_rest() { 1 } else { 0 }
   claim before Deck.advance(_, _, count) { count == ticks }
 
+  // However much time passes, a tune that's paused or held neither moves nor sounds.
+  claim if old @deck.is_frozen() { identical(@deck, old @deck) and speaker.send never called }
+
   // Every frame's tones go to the speaker, even when they're all silent, and no others do.
   claim after Deck.advance returned tones { speaker.send(tones) called }
   claim before speaker.send(sent) { last Deck.advance returned tones and identical(sent, tones) }
@@ -110,21 +113,37 @@ pub fn start(track: Track) {
 }
 
 pub fn pause() {
+  claim speaker.hush called
+  claim @deck.is_paused() == (@deck.mode is :playing(_))
+
   @deck.set_paused(true)
   speaker.hush()
 }
 
-pub fn carry_on() { @deck.set_paused(false) }
+pub fn carry_on() {
+  claim not @deck.is_paused()
+
+  @deck.set_paused(false)
+}
 
 pub fn hold() {
+  claim speaker.hush called
+  claim @deck.is_frozen() == (@deck.mode is :playing(_))
+
   @deck.set_held(true)
   speaker.hush()
 }
 
-pub fn let_go() { @deck.set_held(false) }
+pub fn let_go() {
+  claim @deck.is_frozen() == old @deck.is_paused()
+
+  @deck.set_held(false)
+}
 
 // The silence keeps a call from running into the one that's jumped to.
 pub fn go_to(ticks: Int) {
+  claim speaker.hush called
+
   @deck.go_to(ticks)
   speaker.hush()
 }

@@ -44,7 +44,11 @@ pub view Transport() {
         label = if play.is_ready { "Make a move" } else { "Recording" }
         <Caption label={label} ticks={play.tune_ticks} length={longest_tune_ticks}/>
         <div class="bar">
-          <progress aria-label="Progress" value={play.tune_ticks} max={longest_tune_ticks}></progress>
+          <progress
+            aria-label="Progress"
+            value={play.tune_ticks}
+            max={longest_tune_ticks}
+          ></progress>
         </div>
       } else if tunes.rows.first() is some(newest) {
         <small>"Your newest tune is {newest.track.title()}."</small>
