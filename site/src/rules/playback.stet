@@ -23,13 +23,10 @@ fn Position.tick(edit self, tune: Tune, edit scene: Scene) {
   claim @shows(tune, scene) and @ticks == old @ticks + 1
 
   while @cues_made < tune.cues.size and tune.cues[@cues_made].tick == @ticks {
-    invariant @ticks == old @ticks
-    invariant 0 <= @cues_made <= tune.cues.size
     invariant @cues_made == 0 or tune.cues[@cues_made - 1].tick <= @ticks
     invariant @cues_made == tune.cues.size or tune.cues[@cues_made].tick >= @ticks
     invariant identical(some(scene), scene_after(tune.designs, tune.cues[..@cues_made], @ticks))
 
-    prove tune.cues[..@cues_made + 1][..@cues_made] == tune.cues[..@cues_made]
     scene.make(tune.cues[@cues_made].move)
     @cues_made += 1
   }
@@ -46,11 +43,7 @@ fn Bookmark.played_to(take self, tune: Tune, ticks: Int) -> Bookmark {
   proved require @position.shows(tune, @scene) and @position.ticks <= ticks
   claim result.position.shows(tune, result.scene) and result.position.ticks == ticks
 
-  while @position.ticks < ticks {
-    invariant @position.shows(tune, @scene) and @position.ticks <= ticks
-
-    @position.tick(tune, edit @scene)
-  }
+  while @position.ticks < ticks { @position.tick(tune, edit @scene) }
 
   self
 }
