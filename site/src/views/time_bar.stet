@@ -1,4 +1,5 @@
 // The progress bar of a tune that's playing, which can be dragged to any time in it.
+import browser
 import ../rules/works { ticks_per_second }
 import ../state/play
 import ./tune_list { seconds }
@@ -12,7 +13,9 @@ pub view TimeBar(ticks: Int, length: Int) {
     @pointers.push(event.id)
     play.hold()
     follow(event)
-    Window.focus("time-bar")
+
+    // Window.focus could scroll the bar out from under the finger.
+    if document.get_element_by_id("time-bar") is some(bar) { bar.focus(prevent_scroll: true) }
   }
 
   fn follow(event: PointerEvent) {
