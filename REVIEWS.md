@@ -36,3 +36,44 @@ All on the built page in Chromium, unless it says otherwise.
 - **The rules alone:** Turn over after 600 random histories, at rest and in motion, and shakes at steady and uneven frame rates.
 
 Not tried: other browsers, a real touch screen, a screen reader, a hidden tab, or killing the browser.
+
+## 2027-01-08, a second look, at 71252dd
+
+Two bugs, both on small screens. This review looked where the one above didn't. The code is the same, so that review's bug is still open.
+
+### Bugs
+
+**1. Scrolling on a phone changes the chosen can's parts.**
+
+- *Input:* On a fresh page at 390 by 844, with emulated touch, scroll down 350 pixels to the workbench. Swipe straight up to scroll on toward the tunes and the barn, with the finger setting off from the Reed slider, 60 pixels from the screen's left edge.
+- *Right answer:* The page scrolls, and Buttercup keeps her 32 mm reed. Nobody asked for a change, and on a phone the only way to the tunes and the barn is past these sliders.
+- *What it did:* The page scrolled, and her reed became 7 mm, which made the cow a visitor. That was stored. After a reload Undo was off and the barn was empty, so her old parts were gone. With the sliders in view, of swipes that set off every 10 pixels down the part that scrolls, 14 of 53 changed a part, and at 844 by 390, 14 of 38 did. A swipe from the Tilt slider likewise tilted the shelf to 114°. A bare slider in Chromium does the same.
+
+**2. At 400% zoom there's no shelf.**
+
+- *Input:* A window of 320 by 256 or 320 by 200, which is what a 1280 by 1024 or 1280 by 800 one becomes at 400%.
+- *Right answer:* The cans can be seen and tapped, as they can on an upright phone.
+- *What it did:* The shelf was 0 pixels wide, though the buttons were still there. At 427 by 267, which is 300%, it was 95 pixels wide.
+
+### For the owner to decide
+
+Each of these was seen, and none breaks a written rule.
+
+- **A click that's just too late for Pause throws a link's tune away.** At 1280 by 800, press "Play it", and click where Pause was 0.1 or 0.7 seconds after the tune ends. The offer has come back, and a click outside it counts as "No thanks". The tune isn't kept, and neither the address nor the Back button has its link.
+- **A dropped connection ends the sound until a reload.** The synthesizer is only fetched at the first press. If that fails, a notice blames the browser for 5 seconds, and the page stays silent once the connection is back, with Sound shown as on. If the fetch takes 2 seconds, the first call isn't heard at all.
+- **Thirty tunes in the list halve the frame rate.** Rocking ran at 47 to 55 frames a second with none, and at 23 to 30 with thirty short ones, in four turns each. Below 25, a shake loses calls. This was with no GPU.
+- **A killed browser put the shelf back to the first six cans,** as README.md warns that it may. The barn and the tunes were all there, but a can that was only on the shelf was gone.
+- **In high-contrast mode, nothing shows which opening is fitted,** and a tune's bar is just a knob with no track.
+
+### What was tried
+
+All on the built page in Chromium, unless it says otherwise.
+
+- **Leaving and coming back:** A tab hidden in mid-call while recording, a frozen tab and the Back button while another tab made changes, the site's data cleared under an open page, and killing the browser.
+- **Sound:** 24 cans at the ends of each part's range and on each side of the lines between creatures, listened to against what the workbench says. Each ended in exact silence. Also shaking by hand at three speeds, flicks both ways, and, in the rules alone, shakes upside down at 11 frame rates.
+- **Touch and keys:** Name plates under a wide finger, a second finger during a slide, changing cans in the middle of an input method's word, a double click or a held Enter on Remove, and the shortcuts from sliders, from an offer, with Caps Lock and from the number pad.
+- **Size:** 301 cans in the barn, and 100 tunes.
+- **Random use:** About 1,400 clicks, taps, drags and keys, with no panic. The shelf, the barn and the tunes were the same after a reload.
+- **Looks:** Dark mode, high contrast, zoom, and wide or right-to-left names.
+
+Not tried: other browsers, a real touch screen, or a screen reader.
