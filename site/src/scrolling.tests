@@ -1,0 +1,71 @@
+// A finger on a slider either scrolls the page or works the slider.
+import test_tabs { BrowserTab, css, open_blank_tab, wait }
+import ./helpers { NoAudio, titles }
+import ./state/speaker
+
+with test_tabs, speaker.AudioDevice = NoAudio {}
+
+const buttercups_parts: List<Text> = ["120 g", "10%", "32 mm"]
+
+fn open_phone(width: Int = 390, height: Int = 844) -> BrowserTab {
+  tab = open_blank_tab()
+  tab.add_touch_screen()
+  tab.resize(width, height)
+  tab.visit("/")
+  tab.set_frame_rate(10)
+
+  // The notice that there's no sound would be in a finger's way.
+  tab.press("x")
+  tab.click("Dismiss")
+  tab
+}
+
+fn parts(tab: BrowserTab) -> List<Text> { tab.texts(css(".reading")) }
+
+// Sets off from this far along a control, and returns whether the page scrolled.
+fn swipe(tab: BrowserTab, control: Str, along: F64, right: F64, down: F64) -> Bool {
+  box = tab.bounding_box(control)
+  (x, y) = (along * box.width, box.height / 2.0)
+  tab.finger_down(control, x, y)
+  top = tab.bounding_box(css("main")).y
+  tab.finger_move(control, x + right, y + down)
+  tab.finger_up()
+  wait(200ms)
+  tab.bounding_box(css("main")).y != top
+}
+
+fn swipe_up_from_each_slider(tab: BrowserTab) {
+  for (slider, along) in [("Reed", 0.1), ("Weight", 0.95), ("Leak", 0.95), ("Tilt", 0.95)] {
+    tab.scroll_by(css("main"), 0.0, -2000.0)
+    expect swipe(tab, slider, along, 0.0, -150.0)
+  }
+}
+
+test "a swipe up from a slider scrolls the page, and changes no part and no tilt" {
+  set_time_limit(2m)
+  (width, height) = each((390, 844), (844, 390))
+  tab = open_phone(width, height)
+  swipe_up_from_each_slider(tab)
+  expect parts(tab) == buttercups_parts and tab.texts(css(".tilt .number")) == ["0°"]
+  expect ["Weight", "Leak", "Reed", "Tilt"].map(it => tab.value(it)) == ["120", "10", "32", "0"]
+  expect tab.is_disabled("Undo")
+  tab.reload()
+  expect parts(tab) == buttercups_parts
+}
+
+test "scrolling records nothing, and a sideways drag and a tap still set a slider" {
+  set_time_limit(2m)
+  tab = open_phone()
+  tab.click("Record")
+  swipe_up_from_each_slider(tab)
+  tab.click("Stop")
+  expect titles(tab).is_empty()
+  tab.finger_down("Reed", 0.77 * tab.bounding_box("Reed").width, 12.0)
+  tab.finger_move("Reed", 0.0, 12.0)
+  expect parts(tab)[2] == "4 mm"
+  tab.finger_up()
+  tab.click("Undo")
+  expect parts(tab) == buttercups_parts and tab.is_disabled("Undo")
+  tab.tap("Reed")
+  expect parts(tab)[2] == "22 mm"
+}
