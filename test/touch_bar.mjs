@@ -1,22 +1,17 @@
 #!/usr/bin/env node
 // Touches the bar on a phone whose page has been scrolled. A page test would first scroll it back.
 import assert from "node:assert/strict"
-import { evaluate, until, withTab } from "./support/chromium.mjs"
+import { evaluate, press, until, withTab } from "./support/chromium.mjs"
 
 await withTab(process.env.SITE, async (command, address) => {
-  const press = label => until(command, `{
-    const button = [...document.querySelectorAll("button:enabled")].find(it => it.textContent === "${label}")
-    button?.click()
-    !!button
-  }`)
   const barBox = () => evaluate(command, "document.querySelector('#time-bar').getBoundingClientRect().toJSON()")
 
   await command("Emulation.setDeviceMetricsOverride", { width: 390, height: 844, deviceScaleFactor: 1, mobile: true })
   await command("Emulation.setTouchEmulationEnabled", { enabled: true })
   await command("Page.navigate", { url: address })
-  for (const label of ["Loop", "Record", "Rock"]) await press(label)
+  for (const label of ["Loop", "Record", "Rock"]) await press(command, label)
   await until(command, "document.querySelector('progress').value > 250")
-  for (const label of ["Stop", "Play", "Pause"]) await press(label)
+  for (const label of ["Stop", "Play", "Pause"]) await press(command, label)
 
   // This leaves the bar just below the shelf, where giving it the focus could scroll the page.
   await evaluate(command, "scrollTo(0, 225), new Promise(done => requestAnimationFrame(() => requestAnimationFrame(done)))")

@@ -54,6 +54,16 @@ export async function until(command, expression) {
   throw new Error(`Never true: ${expression}`)
 }
 
+// Clicks the button that has this label as soon as there's one, wherever it is on the page.
+export function press(command, label) {
+  return until(command, `{
+    const button = [...document.querySelectorAll("button:enabled")]
+      .find(it => (it.ariaLabel ?? it.textContent) === ${JSON.stringify(label)})
+    button?.click()
+    !!button
+  }`)
+}
+
 // Calls `steps` with a function that commands a blank tab, and with the site's address.
 export async function withTab(folder, steps) {
   const server = await serve(folder)
