@@ -35,8 +35,8 @@ const swipes = {
   "bent sideways": [[0, 20], [0, 60], [120, 60]],
 }
 
-for (const [width, height] of [[390, 844], [844, 390]]) {
-  await withTab(process.env.SITE, async (command, address) => {
+function scrollAbout(width, height) {
+  return withTab(process.env.SITE, async (command, address) => {
     // The touches keep their own time, so that their speed doesn't depend on the machine's.
     let timestamp = 0
     function touch(type, touchPoints, seconds = 0.01) {
@@ -81,3 +81,5 @@ for (const [width, height] of [[390, 844], [844, 390]]) {
     await check("a finger that landed in the middle of a scroll changed something")
   })
 }
+
+await Promise.all([scrollAbout(390, 844), scrollAbout(844, 390)])

@@ -22,13 +22,14 @@ fn open_phone(width: Int = 390, height: Int = 844) -> BrowserTab {
 
 fn parts(tab: BrowserTab) -> List<Text> { tab.texts(css(".reading")) }
 
-// Sets off from this far along a control, and returns whether the page scrolled.
+// Sets off from this far along a control, and returns whether the page scrolled. The finger goes no
+// higher than the top of the screen.
 fn swipe(tab: BrowserTab, control: Str, along: F64, right: F64, down: F64) -> Bool {
   box = tab.bounding_box(control)
   (x, y) = (along * box.width, box.height / 2.0)
   tab.finger_down(control, x, y)
   top = tab.bounding_box(css("main")).y
-  tab.finger_move(control, x + right, y + down)
+  tab.finger_move(control, x + right, max(y + down, 1.0 - tab.bounding_box(control).y))
   tab.finger_up()
   wait(200ms)
   tab.bounding_box(css("main")).y != top
@@ -68,4 +69,65 @@ test "scrolling records nothing, and a sideways drag and a tap still set a slide
   expect parts(tab) == buttercups_parts and tab.is_disabled("Undo")
   tab.tap("Reed")
   expect parts(tab)[2] == "22 mm"
+}
+
+test "a finger works a slider if it sets off more sideways than up or down, and otherwise scrolls" {
+  set_time_limit(3m)
+  tab = open_phone()
+  tab.scroll_by(css("main"), 0.0, 200.0)
+  for (right, down) in [(-80, -60), (-80, 60), (80, -60), (-60, -80), (60, -80), (60, 80)] {
+    is_sideways = right.abs() > down.abs()
+    expect swipe(tab, "Weight", 0.5, F64(right), F64(down)) == not is_sideways
+    expect (parts(tab) != buttercups_parts) == is_sideways
+    if is_sideways { tab.click("Undo") }
+    expect parts(tab) == buttercups_parts and tab.is_disabled("Undo")
+  }
+}
+
+test "a slide that turns upward goes on sliding, and the page stays put" {
+  set_time_limit(2m)
+  tab = open_phone()
+  tab.finger_down("Reed", 200.0, 12.0)
+  box = tab.bounding_box("Reed")
+  tab.finger_move("Reed", 170.0, 12.0)
+  tab.finger_move("Reed", 0.0, -250.0)
+  tab.finger_up()
+  expect parts(tab)[2] == "4 mm" and tab.bounding_box("Reed") == box
+}
+
+test "a finger that rests on a slider, or is interrupted there, doesn't move its knob" {
+  set_time_limit(2m)
+  tab = open_phone()
+  tab.finger_down("Reed", 20.0, 12.0)
+  wait(300ms)
+  expect tab.value("Reed") == "32"
+  tab.cancel_touch()
+  expect tab.value("Reed") == "32" and tab.is_disabled("Undo")
+  tab.press_in("Reed", "left")
+  expect parts(tab)[2] == "31 mm"
+}
+
+test "each tap sets a slider just as a click there does, in a step of its own" {
+  set_time_limit(3m)
+  tab = open_phone()
+  slider = each("Weight", "Leak", "Reed", "Tilt")
+  places = [3.0, 40.0, 101.0, 200.0, tab.bounding_box(slider).width.floor() - 3.0]
+  var tapped = List<Text>()
+  for x in places {
+    tab.finger_down(slider, x, 12.0)
+    tab.finger_up()
+    tapped.push(tab.value(slider))
+  }
+
+  if slider != "Tilt" {
+    tab.click("Undo")
+    expect tab.value(slider) == tapped[3]
+  }
+
+  for at, x in places {
+    tab.point_at(slider, x, 12.0)
+    tab.pointer_down()
+    tab.pointer_up()
+    expect tab.value(slider) == tapped[at]
+  }
 }

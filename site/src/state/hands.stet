@@ -4,7 +4,7 @@ import ../rules/shelf { Spot }
 import ./play
 
 // A press that strays no more pixels than this is a tap.
-const tap_slack = 7.0
+pub const tap_slack = 7.0
 const degrees_per_pixel = 1.3
 
 // A browser's click comes no later than this after its pointer is lifted.

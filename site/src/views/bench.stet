@@ -9,6 +9,7 @@ import ../state/links
 import ../state/play
 import ./airflow { Airflow }
 import ./costume { Mouth }
+import ./slider { Slider }
 
 pub view Bench() {
   live shown = play.designs[herd.chosen_spot]
@@ -74,36 +75,36 @@ view Keeping() {
 
 view Sliders(parts: Parts, on.refit: Parts) {
   <Part label="Weight" hint="Heavier blows harder" reading="{parts.weight} g">
-    <input
+    <Slider
       aria-label="Weight"
-      type="range"
-      min="20"
-      max="200"
-      value={parts.weight}
+      lowest={20}
+      highest={200}
+      setting={parts.weight}
       on.pointerdown={hands.press_slider(event)}
-      on.input={on.refit(Parts { ..parts, weight: value })}
+      on.slide={on.refit(Parts { ..parts, weight: value })}
+      on.lift={herd.finish_edit()}
     />
   </Part>
   <Part label="Leak" hint="Leakier is quick and faint" reading="{parts.leak}%">
-    <input
+    <Slider
       aria-label="Leak"
-      type="range"
-      min="0"
-      max="100"
-      value={parts.leak}
+      lowest={0}
+      highest={100}
+      setting={parts.leak}
       on.pointerdown={hands.press_slider(event)}
-      on.input={on.refit(Parts { ..parts, leak: value })}
+      on.slide={on.refit(Parts { ..parts, leak: value })}
+      on.lift={herd.finish_edit()}
     />
   </Part>
   <Part label="Reed" hint="Visitor, then lamb, then cow" reading="{parts.reed} mm">
-    <input
+    <Slider
       aria-label="Reed"
-      type="range"
-      min="4"
-      max="40"
-      value={parts.reed}
+      lowest={4}
+      highest={40}
+      setting={parts.reed}
       on.pointerdown={hands.press_slider(event)}
-      on.input={on.refit(Parts { ..parts, reed: value })}
+      on.slide={on.refit(Parts { ..parts, reed: value })}
+      on.lift={herd.finish_edit()}
     />
   </Part>
 }

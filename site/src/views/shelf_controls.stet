@@ -1,6 +1,7 @@
 // The controls that move every can at once.
 import icons { Icon }
 import ../state/play
+import ./slider { Slider }
 
 pub view ShelfControls() {
   live degrees = play.toy.tilt.target.round().to_int_clamped()
@@ -16,13 +17,12 @@ pub view ShelfControls() {
     <button on.click={play.tidy()}><Icon name={icons.layout_grid}/>"Tidy up"</button>
     <div class="tilt">
       <label for="tilt">"Tilt"</label>
-      <input
+      <Slider
         id="tilt"
-        type="range"
-        min="-180"
-        max="180"
-        value={@degrees}
-        on.input={play.tilt_to(F64(value))}
+        lowest={-180}
+        highest={180}
+        setting={@degrees}
+        on.slide={play.tilt_to(F64(value))}
       />
       <span class="number">"{@degrees}°"</span>
     </div>
