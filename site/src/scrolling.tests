@@ -131,3 +131,37 @@ test "each tap sets a slider just as a click there does, in a step of its own" {
     expect tab.value(slider) == tapped[at]
   }
 }
+
+test "a slide is one step of Undo, whenever and however another can is played meanwhile" {
+  set_time_limit(3m)
+  (tab, stage) = (open_phone(), css(".stage"))
+  for how in ["held from before", "tapped", "tipped"] {
+    tab.tap("Work on Buttercup")
+    tab.focus("Reed")
+    if how == "held from before" { tab.finger_down(stage, 0.0, -140.0, finger: 2) }
+    tab.finger_down("Reed", 250.0, 12.0)
+    tab.finger_move("Reed", 150.0, 12.0)
+    expect parts(tab) != buttercups_parts
+    if how != "held from before" { tab.finger_down(stage, 0.0, -140.0, finger: 2) }
+    if how != "tapped" { tab.finger_move(stage, 100.0, -140.0, finger: 2) }
+    tab.finger_up(finger: 2)
+    tab.finger_move("Reed", 0.0, 12.0)
+    tab.finger_up()
+    expect parts(tab) == ["120 g", "10%", "4 mm"]
+    tab.click("Undo")
+    expect parts(tab) == buttercups_parts and tab.is_disabled("Undo")
+  }
+}
+
+test "the rest of a slide can be undone after an Undo in the middle of it" {
+  set_time_limit(2m)
+  tab = open_phone()
+  tab.finger_down("Reed", 250.0, 12.0)
+  tab.finger_move("Reed", 150.0, 12.0)
+  tab.press_in("Undo", "enter")
+  tab.finger_move("Reed", 0.0, 12.0)
+  tab.finger_up()
+  expect parts(tab)[2] == "4 mm"
+  tab.click("Undo")
+  expect parts(tab) == buttercups_parts
+}
