@@ -134,10 +134,11 @@ test "each tap sets a slider just as a click there does, in a step of its own" {
 
 test "a slide is one step of Undo, whenever and however another can is played meanwhile" {
   set_time_limit(3m)
-  (tab, stage) = (open_phone(), css(".stage"))
+
+  // On a shorter screen, the test itself would scroll the slider away to reach the shelf.
+  (tab, stage) = (open_phone(height: 1200), css(".stage"))
   for how in ["held from before", "tapped", "tipped"] {
     tab.tap("Work on Buttercup")
-    tab.focus("Reed")
     if how == "held from before" { tab.finger_down(stage, 0.0, -140.0, finger: 2) }
     tab.finger_down("Reed", 250.0, 12.0)
     tab.finger_move("Reed", 150.0, 12.0)

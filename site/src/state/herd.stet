@@ -33,10 +33,10 @@ pub live chosen = @designs[@chosen_spot]
 pub live can_undo = @history.can_undo()
 
 pub fn choose(spot: Spot) {
+  // A slider that's being dragged would go on to change the other can, in a second step of Undo.
+  if hands.is_sliding { return }
   finish_edit()
-
-  // A slider that's being dragged would go on to change the other can.
-  if not hands.is_sliding { @chosen_spot = spot }
+  @chosen_spot = spot
 }
 
 pub fn rename(name: Name) { alter_chosen(Design { ..@chosen, name }) }
@@ -74,6 +74,7 @@ fn swap(newcomers: [Placed]) {
 pub fn undo_edit() {
   var step = List<Placed>()
   if is_locked() or not @history.undo(edit step) { return }
+  finish_edit()
   choose(step[0].spot)
   store(step)
 }
