@@ -114,6 +114,47 @@ test "a can isn't called saved when the browser has no room, and can be saved la
   expect tab.is_visible("Saved") and tab.count(css(".stall")) == 1
 }
 
+fn complaints(tab: BrowserTab) -> List<Text> { tab.texts(css("[data-kind=error] > span")) }
+
+test "a can that the browser won't save isn't listed, and a notice says so until it's dismissed" {
+  tab = open_tab("/")
+  tab.set_frame_rate(1)
+  tab.set_storage_full(true)
+  tab.click("Save")
+  wait(1m)
+  expect tab.count(css(".stall")) == 0 and tab.is_visible("Save")
+  expect complaints(tab) == ["Buttercup couldn't be kept."]
+  tab.set_storage_full(false)
+  tab.click(each("Save", "Try again"))
+  wait(100ms)
+  expect tab.is_visible("Saved") and tab.texts(css(".stall b")) == ["Buttercup"]
+  tab.reload()
+  expect tab.is_visible("Saved") and tab.texts(css(".stall b")) == ["Buttercup"]
+}
+
+test "a can that the browser won't bring back isn't listed, and can be tried again until it is" {
+  tab = open_tab("/")
+  tab.set_frame_rate(1)
+  tab.click("Save")
+  tab.click("Surprise me")
+  tab.click("Remove Buttercup")
+  wait(100ms)
+  tab.set_storage_full(true)
+  for button in ["Bring back", "Try again"] {
+    tab.click(button)
+    wait(1m)
+    expect tab.count(css(".stall")) == 0 and complaints(tab) == ["Buttercup couldn't be kept."]
+  }
+
+  tab.set_storage_full(false)
+  tab.click("Try again")
+  wait(100ms)
+  expect tab.count(css(".stall")) == 1 and complaints(tab).is_empty()
+  tab.reload()
+  expect tab.texts(css(".stall :is(b, small)"))
+    == ["Buttercup", "120 g, 10% leak, 32 mm reed, “oo”"]
+}
+
 test "parts can still be changed when the browser has no room" {
   tab = open_tab("/")
   tab.set_storage_full(true)
