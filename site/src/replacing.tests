@@ -296,3 +296,36 @@ test "the barn holds each can that was saved or replaced, once, and no others" {
   tab.reload()
   expect in_barn(tab).sorted() == kept.keys().sorted()
 }
+
+type Chore = save | surprise | weigh | remove | press_notice | fill_or_free_storage
+
+test "whenever the browser refuses to store, each can that the barn lists is there after a reload" {
+  set_time_limit(5m)
+  var dice = random.new(each(0..4))
+  (tab, witness) = (open_tab("/"), open_tab("/"))
+  for one in [tab, witness] { one.set_frame_rate(1) }
+  var is_full = false
+  for _ in 0..40 {
+    save = if tab.is_visible("Saved") { "Saved" } else { "Save" }
+    match Chore.all[dice.below(Chore.all.size)] {
+      :save => tab.click(save)
+      :surprise => tab.click("Surprise me")
+      :weigh => tab.type("Weight", "{60 * dice.between(1, 3)}")
+      :remove => if tab.count(css(".stall")) > 0 { tab.click(css(".barn li:first-child .ghost")) }
+      :press_notice => {
+        tab.press("f8")
+        if tab.count(css(".toast :focus")) > 0 { tab.press("enter") }
+      }
+      :fill_or_free_storage => {
+        is_full = not is_full
+        tab.set_storage_full(is_full)
+      }
+    }
+
+    listed = in_barn(tab)
+    witness.reload()
+    stored = in_barn(witness)
+    expect listed.filter(it => not stored.has(it)) == []
+    expect tab.is_visible("Saved") == listed.has(on_bench(tab))
+  }
+}
