@@ -1,5 +1,5 @@
 #!/usr/bin/env node
-// Replaces a can while the barn is still being read or written, which a page test can't set up.
+// Saves and replaces cans while the barn is still being read or written, which a page test can't set up.
 import assert from "node:assert/strict"
 import { evaluate, until, withTab } from "./support/chromium.mjs"
 
@@ -25,11 +25,11 @@ function press(label) {
 }
 
 // Cans used to be saved under random ids, and those can only be found by reading the barn.
-function useRandomIds() {
-  const put = IDBObjectStore.prototype.put
+function useRandomId() {
+  const put = IDBObjectStore.prototype.put, key = `barn/${crypto.randomUUID()}`
   IDBObjectStore.prototype.put = function (record) {
     window.hasUsedRandomId = true
-    return put.call(this, { ...record, key: `barn/${crypto.randomUUID()}` })
+    return put.call(this, { ...record, key })
   }
 }
 
@@ -41,7 +41,7 @@ await withTab(process.env.SITE, async (command, address) => {
   await command("Page.enable")
   await command("Page.navigate", { url: address })
   await click("Work on Dolly")
-  await evaluate(command, `(${useRandomIds})()`)
+  await evaluate(command, `(${useRandomId})()`)
   await click("Save")
   await until(command, `window.hasUsedRandomId && ${mayLeave}`)
 
@@ -56,4 +56,14 @@ await withTab(process.env.SITE, async (command, address) => {
   await evaluate(command, "openBarn()")
   await until(command, mayLeave)
   assert.deepEqual(await evaluate(command, inBarn), ["Buttercup", "Dolly"])
+
+  await command("Page.navigate", { url: `${address}?again` })
+  await until(command, "location.search && 'openBarn' in window")
+  for (const label of ["Work on Zorp", "Save", "Save"]) await click(label)
+  assert.equal(await evaluate(command, mayLeave), false, "the tab can close before Zorp is saved")
+  assert.deepEqual(await evaluate(command, inBarn), [])
+
+  await evaluate(command, "openBarn()")
+  await until(command, mayLeave)
+  assert.deepEqual(await evaluate(command, inBarn), ["Buttercup", "Dolly", "Zorp"])
 })

@@ -144,7 +144,8 @@ test "what's said of a replaced can doesn't go by an earlier save that failed" {
     tab.click("Surprise me")
   }
 
-  expect news(tab).sorted() == ["Buttercup is in the barn.", "Zorp is in the barn."]
+  expect news(tab).sorted()
+    == ["Buttercup is in the barn.", "Dolly couldn't be kept. Try again", "Zorp is in the barn."]
   tab.reload()
   expect in_barn(tab).has(buttercup) and tab.is_visible("Put Zorp on the shelf")
 }

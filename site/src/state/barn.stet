@@ -20,10 +20,23 @@ pub live unreadable_count = @records.unreadable.size
 pub live is_known_empty =
   @stalls.is_empty() and @unreadable_count == 0 and not (@records.is_loading or @is_unavailable)
 
-// A can that the browser has refused to store doesn't count.
-pub fn holds(can: Design) -> Bool { not @records.has_failed and id_of(can) is not none }
+pub fn holds(can: Design) -> Bool { id_of(can) is not none }
 
-pub fn save(can: Design) { @records.set(id_for(can), can) }
+pub action save(can: Design) {
+  overlap if running
+
+  // Until the barn has been read, there's no telling whether it has this can.
+  await until not @records.is_loading
+  if not await store(can) { offer_another_try(can) }
+}
+
+// A can that has left the barn may be nowhere else, so the notice holds on to it.
+action offer_another_try(can: Design) {
+  overlap if running
+
+  notice = "{can.title()} couldn't be kept."
+  if await toasts.show_with_button(notice, "Try again", kind: :error, duration: 0s) { save(can) }
+}
 
 // Keeps the cans that have lost their places on the shelf, and says how that went in one notice.
 pub action take_in(cans: List<Design>) {
@@ -72,13 +85,14 @@ expect bad_news(first_herd[..1]) == "Buttercup couldn't be kept, but Undo brings
 expect good_news(first_herd[..3]) == "Buttercup, Dolly and Zorp are in the barn."
 
 task ask_before_losing_a_can {
-  run while take_in.running
+  run while save.running or take_in.running
 
   await router.ask_before_leaving("A can is still on its way to the barn. Leave anyway?")
 }
 
 // Returns whether the can is on disk. It writes the record's file itself, because `@records` lists
-// a can before it's stored, and doesn't say which of its saves has failed.
+// a can before it's stored, and doesn't say which of its saves has failed. So nothing else may add
+// a can to `@records`.
 fn store(can: Design) -> Bool {
   claim if result {
     Storage.get_file returned :found(_) or Storage.set_file returned true

@@ -52,7 +52,9 @@ pub view Slider(setting: Int, lowest: Int, highest: Int, on.slide: Int, on.lift,
   }
 
   fn put_knob_back(handle: EventHandle) {
-    if browser.event_of(handle)?.target?.as<HTMLInputElement>() is some(field) { field.value = "{setting}" }
+    if browser.event_of(handle)?.target?.as<HTMLInputElement>() is some(field) {
+      field.value = "{setting}"
+    }
   }
 
   <input
