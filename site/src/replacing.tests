@@ -8,7 +8,7 @@ import ./state/speaker
 with test_tabs, speaker.AudioDevice = NoAudio {}
 
 const buttercup = "Buttercup: 120 g, 10% leak, 32 mm reed, “oo”"
-const buttercup_lost = "Buttercup couldn't be kept, but Undo brings it back."
+const buttercup_lost = "Buttercup couldn't be kept, but Undo brings it back until you reload."
 
 fn link_to(name: Str, weight: Int, leak: Int, reed: Int, opening: Str) -> Text {
   parts = "\{\"weight\":{weight},\"leak\":{leak},\"reed\":{reed},\"opening\":\"{opening}\"}"
@@ -248,8 +248,9 @@ test "one notice tells which of the cans that a tune's replaced couldn't be kept
   wait(100ms)
   tab.set_storage_full(true)
   tab.click(use_its_cans)
-  expect news(tab)
-    == ["Bess and Shaun couldn't be kept, but Undo brings them back. Zed is in the barn."]
+  expect news(tab) == [
+    "Bess and Shaun couldn't be kept, but Undo brings them back until you reload. Zed is in the barn.",
+  ]
   tab.click("Undo")
   expect first_three(tab) == "Bess Shaun Zed"
 }

@@ -72,7 +72,7 @@ fn good_news(kept: [Design]) -> Text {
 }
 
 fn bad_news(lost: [Design]) -> Text {
-  "{roll_call(lost)} couldn't be kept, but Undo brings {if lost.size == 1 { "it" } else { "them" }} back."
+  "{roll_call(lost)} couldn't be kept, but Undo brings {if lost.size == 1 { "it" } else { "them" }} back until you reload."
 }
 
 fn roll_call(cans: [Design]) -> Text {
@@ -81,7 +81,7 @@ fn roll_call(cans: [Design]) -> Text {
   "{titles[..titles.size - 1].join(", ")} and {titles[titles.size - 1]}"
 }
 
-expect bad_news(first_herd[..1]) == "Buttercup couldn't be kept, but Undo brings it back."
+expect bad_news(first_herd[..1]) == "Buttercup couldn't be kept, but Undo brings it back until you reload."
 expect good_news(first_herd[..3]) == "Buttercup, Dolly and Zorp are in the barn."
 
 task ask_before_losing_a_can {
