@@ -9,11 +9,12 @@ import { setTimeout as sleep } from "node:timers/promises"
 
 const types = { ".html": "text/html", ".js": "text/javascript", ".css": "text/css" }
 
-async function serve(folder) {
+async function serve(folder, host) {
   const server = createServer(async (request, response) => {
     // Many hosts have a limit like this.
     if (request.url.length > 8000) return response.writeHead(414).end()
     const path = new URL(request.url, "http://site").pathname.replace(/\/$/, "/index.html")
+    if (await host.interfere?.(path, response)) return
     const body = await readFile(join(folder, path)).catch(() => null)
     response.writeHead(body ? 200 : 404, { "content-type": types[extname(path)] ?? "text/plain" })
     response.end(body)
@@ -64,9 +65,12 @@ export function press(command, label) {
   }`)
 }
 
-// Calls `steps` with a function that commands a blank tab, and with the site's address.
+// Calls `steps` with a function that commands a blank tab, with the site's address, and with its
+// host. If the host is given an `interfere`, that sees each request first, and returns whether it
+// has dealt with it.
 export async function withTab(folder, steps) {
-  const server = await serve(folder)
+  const host = {}
+  const server = await serve(folder, host)
   const profile = await mkdtemp(join(tmpdir(), "moo-cans-"))
   const browser = spawn(
     process.env.CHROME_PATH ?? process.env.CHROME ?? "chromium",
@@ -80,7 +84,7 @@ export async function withTab(folder, steps) {
     const { targetId } = await call("Target.createTarget", { url: "about:blank" })
     const { sessionId } = await call("Target.attachToTarget", { targetId, flatten: true })
     const address = `http://127.0.0.1:${server.address().port}/`
-    await steps((method, params) => call(method, params, sessionId), address)
+    await steps((method, params) => call(method, params, sessionId), address, host)
   }
   try {
     await Promise.race([drive(), closed.then(() => Promise.reject(new Error("Chromium ended early")))])
