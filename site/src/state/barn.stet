@@ -81,7 +81,9 @@ fn roll_call(cans: [Design]) -> Text {
   "{titles[..titles.size - 1].join(", ")} and {titles[titles.size - 1]}"
 }
 
-expect bad_news(first_herd[..1]) == "Buttercup couldn't be kept, but Undo brings it back until you reload."
+expect bad_news(first_herd[..1])
+  == "Buttercup couldn't be kept, but Undo brings it back until you reload."
+
 expect good_news(first_herd[..3]) == "Buttercup, Dolly and Zorp are in the barn."
 
 task ask_before_losing_a_can {

@@ -16,8 +16,9 @@ pub data WebAudio {}
 
 pub WebAudio is AudioDevice {
   fn open(self) -> AudioContext? {
-    if not window.supports("AudioContext") { return none }
-    AudioContext(sample_rate: sample_rate) catch _ { return none }
+    if not (window.supports("AudioContext") and window.supports("AudioWorkletNode")) { return none }
+    context = AudioContext(sample_rate: sample_rate) catch _ { return none }
+    if context.supports("audioWorklet") { context } else { none }
   }
 }
 
@@ -27,12 +28,29 @@ var is_unavailable = false
 var audio: AudioContext? = none
 var unsent: List<Tone?>? = none
 
+// Whether to say so if the choir can't be loaded, which is only worth doing after a press.
+var is_awaited = false
+
+// The choir is loaded with the page, so that the first call needn't wait for the network.
+task load_ahead {
+  @audio = AudioDevice.open()
+  if @audio is some(context) {
+    await context.suspend() catch _ {}
+  }
+}
+
 // A browser allows sound only after a press, and browsers differ on which part of one counts.
 task wake_on_any_press {
-  document.on_pointerdown(_ => wake())
-  document.on_pointerup(_ => wake())
-  document.on_click(_ => wake())
-  document.on_keydown(_ => wake())
+  document.on_pointerdown(event => hear_press(event))
+  document.on_pointerup(event => hear_press(event))
+  document.on_click(event => hear_press(event))
+  document.on_keydown(event => hear_press(event))
+}
+
+fn hear_press(event: Event) {
+  // The press that dismisses a notice mustn't bring it straight back.
+  @is_awaited = event.target?.as<Element>()?.closest(".toast-dismiss") is none
+  wake()
 }
 
 action wake() {
@@ -41,7 +59,30 @@ action wake() {
   if @is_unavailable { return }
   if @audio is none { @audio = AudioDevice.open() }
   context = @audio else return give_up()
-  await context.resume() catch _ { give_up() }
+  await context.resume() catch _ {
+    if context.state != :closed { give_up() }
+  }
+}
+
+// A context remembers that a script has failed, so the next press starts with a new one.
+action start_over(context: AudioContext) {
+  overlap if running
+
+  @audio = none
+  if @is_awaited { say_not_loaded() }
+  await context.close() catch _ {}
+}
+
+// Its button needs no work of its own, since any press tries again.
+action say_not_loaded() {
+  skip if running
+
+  _ = await toasts.show_with_button(
+    "The cans' sound couldn't be loaded. Check your connection.",
+    "Try again",
+    kind: :warning,
+    duration: 0s,
+  )
 }
 
 fn give_up() {
@@ -83,10 +124,11 @@ task feed_choir {
     Choir.fill,
     channels: 2,
   ) else {
-    give_up()
+    start_over(context)
     return
   }
 
+  say_not_loaded.stop()
   node.connect(context.destination)
   loop {
     await until @unsent is not none
