@@ -3,6 +3,16 @@
 import assert from "node:assert/strict"
 import { evaluate, press, until, withTab } from "./support/chromium.mjs"
 
+// Each screen, with each panel that could be in view beside the shelf.
+const places = [
+  { width: 1280, height: 800, panel: ".panel", seconds: 3 },
+  { width: 1280, height: 800, panel: ".tunes", seconds: 1.5 },
+  { width: 1280, height: 800, panel: ".barn", seconds: 1.5 },
+  { width: 390, height: 844, panel: ".panel", seconds: 1.5 },
+  { width: 390, height: 844, panel: ".tunes", seconds: 1.5 },
+  { width: 390, height: 844, panel: ".barn", seconds: 1.5 },
+]
+
 // These run in the page. The first gives each tune and each saved can a name of its own.
 async function keepAHundred() {
   const name = document.querySelector("[aria-label=Name]")
@@ -26,29 +36,27 @@ async function countFrames(seconds) {
 }
 
 await withTab(process.env.SITE, async (command, address) => {
-  const resize = (width, height) =>
-    command("Emulation.setDeviceMetricsOverride", { width, height, deviceScaleFactor: 1, mobile: false })
-
-  async function rock(seconds) {
+  async function rock({ width, height, panel, seconds }) {
+    await command("Emulation.setDeviceMetricsOverride", { width, height, deviceScaleFactor: 1, mobile: false })
     await press(command, "Rock")
+    await evaluate(command, `document.querySelector("${panel}").scrollIntoView()`)
     const frames = await evaluate(command, `(${countFrames})(${seconds})`)
     await press(command, "Tidy up")
     return frames
   }
 
-  // Other tests share the machine, and can slow any one count.
-  async function keepsUp(what, count, withNone) {
-    const counts = []
-    while (counts.length < 15 && !counts.some(frames => frames >= 0.8 * withNone)) counts.push(await count())
-    assert(counts.at(-1) >= 0.8 * withNone, `${what} had ${withNone} frames with empty lists, and then ${counts}`)
-  }
-
-  await resize(1280, 800)
   await command("Page.navigate", { url: address })
-  const withNone = await rock(3)
+  const withNone = []
+  for (const place of places) withNone.push(await rock(place))
   await evaluate(command, `(${keepAHundred})()`)
   await until(command, "document.querySelectorAll('.tunes li, .barn li').length === 200")
-  await keepsUp("Rock", () => rock(3), withNone)
+
+  // Other tests share the machine, and can slow any one count.
+  for (const [at, place] of places.entries()) {
+    const counts = [], keepsUp = () => counts.at(-1) >= 0.8 * withNone[at]
+    while (counts.length < 15 && !keepsUp()) counts.push(await rock(place))
+    assert(keepsUp(), `${JSON.stringify(place)} had ${withNone[at]} frames with empty lists, and then ${counts}`)
+  }
 
   // Tab goes through each tune's five controls, and on through each can's two.
   async function key(key, windowsVirtualKeyCode, text) {
