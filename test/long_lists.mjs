@@ -58,6 +58,10 @@ await withTab(process.env.SITE, async (command, address) => {
     assert(keepsUp(), `${JSON.stringify(place)} had ${withNone[at]} frames with empty lists, and then ${counts}`)
   }
 
+  // A row is as tall out of sight as in it, or the lists would jump as they're scrolled.
+  const heights = "new Set([...document.querySelectorAll('.cast > :first-child')].map(it => it.offsetHeight)).size"
+  assert.equal(await evaluate(command, heights), 1)
+
   // Tab goes through each tune's five controls, and on through each can's two.
   async function key(key, windowsVirtualKeyCode, text) {
     for (const type of ["keyDown", "keyUp"]) await command("Input.dispatchKeyEvent", { type, key, windowsVirtualKeyCode, text })

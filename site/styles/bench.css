@@ -131,6 +131,24 @@
   li { margin: 0; border-top: 1px solid #e6d6b4 }
 }
 
+/* Without these, the browser goes over every row again each time that the shelf moves. */
+.barn, .tunes {
+  contain: content;
+  will-change: transform;
+
+  /* The margin is for the ring around whatever has the focus. */
+  li { contain: content; overflow-clip-margin: 0.5rem }
+}
+
+/* While they aren't drawn, they keep the height of a portrait that's 2.3rem wide. */
+.portraits {
+  display: grid;
+  content-visibility: auto;
+  min-height: calc(2.3rem * 218 / 184);
+
+  svg { width: 100%; height: auto }
+}
+
 .barn li { display: flex; align-items: center }
 
 .stall {
@@ -141,7 +159,7 @@
   padding: 0.3rem 0.2rem;
   text-align: start;
 
-  svg { grid-row: span 2; width: 100%; height: auto }
+  .portraits { grid-row: span 2 }
   &:hover { background: #f7e9c6 }
 }
 

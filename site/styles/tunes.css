@@ -70,10 +70,10 @@
 
 .cast {
   display: grid;
-  grid-template-columns: repeat(6, minmax(0, 1fr));
-  justify-items: center;
+  grid-template-columns: minmax(0, 1fr);
   gap: 0.15rem;
 
-  svg { width: 100%; max-width: 2.3rem; height: auto }
-  small { grid-column: 1 / -1; text-align: center; overflow-wrap: anywhere }
+  .portraits { grid-template-columns: repeat(6, minmax(0, 1fr)); justify-items: center; gap: inherit }
+  svg { max-width: 2.3rem }
+  small { justify-self: center; text-align: center; overflow-wrap: anywhere }
 }

@@ -3,7 +3,7 @@ import icons { Icon }
 import ../state/barn { Stall }
 import ../state/herd
 import ../state/play
-import ./cutaway { Portrait }
+import ./cutaway { Portraits }
 
 pub view Barn() {
   <section class="panel barn" aria-label="The barn" tabindex="-1">
@@ -39,7 +39,7 @@ view Saved(stall: Stall) {
       disabled={play.is_playing}
       on.click={play.introduce(can)}
     >
-      <Portrait parts={can.parts}/>
+      <Portraits designs={[can]}/>
       <b>{can.title()}</b>
       <small>{can.parts.summary()}</small>
     </button>

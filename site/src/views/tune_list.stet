@@ -6,7 +6,7 @@ import ../state/herd
 import ../state/links
 import ../state/play
 import ../state/tunes { Row }
-import ./cutaway { Portrait }
+import ./cutaway { Portraits }
 
 pub view TuneList() {
   <section class="panel tunes" aria-label="Tunes" tabindex="-1">
@@ -75,7 +75,7 @@ view Listed(row: Row) {
 
 pub view Cast(designs: [Design]) {
   <div class="cast">
-    for at, can in designs key at { <Portrait parts={can.parts}/> }
+    <Portraits designs={designs}/>
     <small>{designs.map(it => it.title()).join(", ")}</small>
   </div>
 }
