@@ -1,5 +1,5 @@
 import test_tabs { BoundingBox, css, open_blank_tab, open_tab, wait }
-import ./helpers { NoAudio, record_a_tap }
+import ./helpers { NoAudio, record_a_tap, titles }
 import ./state/speaker
 
 with test_tabs, speaker.AudioDevice = NoAudio {}
@@ -76,4 +76,34 @@ test "the chart's label is clear of the curve, even the tallest" {
     expect not tab.bounding_boxes(css(".airflow path.too-weak, .tube"))
       .any(it => overlap(it, label))
   }
+}
+
+fn is_inside(box: BoundingBox, width: Int, height: Int) -> Bool {
+  0.0 <= box.x
+    and box.x + box.width <= F64(width)
+    and 0.0 <= box.y
+    and box.y + box.height <= F64(height)
+}
+
+test "zoomed far in, the shelf is in view and can be played, and so can Record, Stop and Save" {
+  set_time_limit(3m)
+  (width, height) = each((320, 256), (320, 200), (427, 267))
+  tab = open_blank_tab()
+  tab.resize(width, height)
+  tab.visit("/")
+  tab.set_frame_rate(4)
+  shelf = tab.bounding_box(css(".frame"))
+  expect shelf.width >= 200.0 and is_inside(shelf, width, height)
+
+  // The notice that there's no sound would be in the way.
+  tab.press("x")
+  tab.click("Dismiss")
+  tab.click("Record")
+  tab.click("Flip Zorp")
+  wait(2s)
+  expect tab.attribute(css("#spot-3 .turning"), "transform") == "rotate(180.0)"
+  tab.click("Stop")
+  tab.click("Save")
+  expect titles(tab) == ["Tune 1"] and tab.texts(css(".stall b")) == ["Zorp"]
+  expect not tab.overflows_horizontally(css("html"))
 }
