@@ -66,7 +66,10 @@ main > header {
   width: min(24rem, 100vw - 2rem);
   max-height: clamp(4.5rem, 100dvh - 35rem, 30dvh) !important;
   overflow-y: auto;
+  overflow-wrap: anywhere;
 }
+
+.toast > button { flex: none }
 
 @media (max-width: 56rem), (max-height: 36rem) {
   main { display: flex; flex-direction: column; height: auto; min-height: 0; padding: 0.8rem 0.6rem }
@@ -84,7 +87,7 @@ main > header {
 }
 
 /* On a phone, the cans stay in sight while their parts are being changed. */
-@media (max-width: 56rem) and (orientation: portrait) {
+@media (max-width: 56rem) and (height > 25rem) and (orientation: portrait) {
   html { scroll-padding-top: 45dvh }
 
   /* Here the bar is below Stop, and notices keep clear of that too. */
@@ -103,7 +106,7 @@ main > header {
 }
 
 /* Held sideways, it has the shelf on the left, and all the rest scrolls by on the right. */
-@media (orientation: landscape) and ((max-width: 56rem) or (max-height: 36rem)) {
+@media (orientation: landscape) and (width > 35rem) and ((max-width: 56rem) or (max-height: 36rem)) {
   main {
     display: grid;
     grid-template: repeat(3, auto) 1fr / minmax(0, 4fr) minmax(18rem, 3fr);
@@ -130,4 +133,10 @@ main > header {
     width: min(24rem, 100vw - 21rem, 52vw);
     max-height: 40dvh !important;
   }
+}
+
+/* Zoomed far in, there's no room for anything beside the shelf or below it. So it comes first, and
+   scrolls away with the rest. A finger can't scroll from the shelf, so there's wall on each side. */
+@media (orientation: landscape) and (width <= 35rem), (orientation: portrait) and (height <= 25rem) {
+  .stage { order: -1; align-self: center; width: max(220px, min(75%, 110dvh)) }
 }

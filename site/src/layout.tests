@@ -11,6 +11,13 @@ fn overlap(one: BoundingBox, other: BoundingBox) -> Bool {
     and other.y < one.y + one.height
 }
 
+fn is_inside(box: BoundingBox, width: Int, height: Int) -> Bool {
+  0.0 <= box.x
+    and box.x + box.width <= F64(width)
+    and 0.0 <= box.y
+    and box.y + box.height <= F64(height)
+}
+
 test "the shelf, its buttons, Record, Stop and Play are in view together, and notices keep clear" {
   set_time_limit(3m)
   (width, height, is_phone) = each((1280, 800, false), (390, 844, true), (844, 390, true))
@@ -27,8 +34,7 @@ test "the shelf, its buttons, Record, Stop and Play are in view together, and no
   boxes = tab.bounding_boxes(css(".frame, .shelf-controls :is(button, input), .transport button"))
   expect boxes.size == 10
   for at, box in boxes {
-    expect 0.0 <= box.x and box.x + box.width <= F64(width)
-    expect 0.0 <= box.y and box.y + box.height <= F64(height)
+    expect is_inside(box, width, height)
     expect not boxes[..at].any(other => overlap(box, other))
   }
 
@@ -53,8 +59,7 @@ test "Pause and the bar are in view with the shelf, and the bar is as tall as a 
   boxes = tab.bounding_boxes(css(".frame, .transport button, #time-bar"))
   expect boxes.size == 6
   for at, box in boxes {
-    expect 0.0 <= box.x and box.x + box.width <= F64(width)
-    expect 0.0 <= box.y and box.y + box.height <= F64(height)
+    expect is_inside(box, width, height)
     expect not boxes[..at].any(other => overlap(box, other))
   }
 
@@ -78,20 +83,13 @@ test "the chart's label is clear of the curve, even the tallest" {
   }
 }
 
-fn is_inside(box: BoundingBox, width: Int, height: Int) -> Bool {
-  0.0 <= box.x
-    and box.x + box.width <= F64(width)
-    and 0.0 <= box.y
-    and box.y + box.height <= F64(height)
-}
-
 test "zoomed far in, the shelf is in view and can be played, and so can Record, Stop and Save" {
   set_time_limit(3m)
   (width, height) = each((320, 256), (320, 200), (427, 267))
   tab = open_blank_tab()
   tab.resize(width, height)
   tab.visit("/")
-  tab.set_frame_rate(4)
+  tab.set_frame_rate(10)
   shelf = tab.bounding_box(css(".frame"))
   expect shelf.width >= 200.0 and is_inside(shelf, width, height)
 

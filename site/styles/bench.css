@@ -158,6 +158,7 @@
   gap: 0 0.6rem;
   padding: 0.3rem 0.2rem;
   text-align: start;
+  overflow-wrap: anywhere;
 
   .portraits { grid-row: span 2 }
   &:hover { background: #f7e9c6 }
