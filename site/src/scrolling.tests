@@ -1,6 +1,6 @@
 // A finger on a slider either scrolls the page or works the slider.
 import test_tabs { BrowserTab, css, open_blank_tab, wait }
-import ./helpers { NoAudio, titles }
+import ./helpers { NoAudio, readout, titles }
 import ./state/speaker
 
 with test_tabs, speaker.AudioDevice = NoAudio {}
@@ -165,4 +165,18 @@ test "the rest of a slide can be undone after an Undo in the middle of it" {
   expect parts(tab)[2] == "4 mm"
   tab.click("Undo")
   expect parts(tab) == buttercups_parts
+}
+
+test "turning the wheel while the mouse rests on the shelf tilts nothing, and records nothing" {
+  set_time_limit(2m)
+  (width, height) = each((427, 267), (390, 844))
+  (tab, stage) = (open_phone(width, height), css(".stage"))
+  tab.click("Record")
+  tab.point_at(stage, -390.0, 0.0)
+  tab.pointer_down()
+  top = tab.bounding_box(stage).y
+  tab.scroll_by(stage, 0.0, 60.0)
+  wait(500ms)
+  expect tab.bounding_box(stage).y != top
+  expect tab.value("Tilt") == "0" and readout(tab)[0] == "Make a move"
 }
