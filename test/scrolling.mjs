@@ -79,6 +79,32 @@ function scrollAbout(width, height) {
     await touch("touchEnd", [second])
     await touch("touchEnd", [], 0.1)
     await check("a finger that landed in the middle of a scroll changed something")
+
+    // A browser gives a slider the touches that just miss it, and those aren't taken for scrolls.
+    const knob = await evaluate(command, `(${reach})(${reed})`)
+    const miss = { x: knob.x, y: knob.y + 17, radiusX: 10, radiusY: 10 }
+    await touch("touchStart", [miss])
+    await touch("touchEnd", [])
+    await until(command, `${reed}.value < 12`)
+    await touch("touchStart", [miss])
+    for (const right of [20, 230]) await touch("touchMove", [{ ...miss, x: miss.x + right }])
+    await until(command, `${reed}.value > 35`)
+    await touch("touchEnd", [], 0.1)
+
+    // On a page that's been pinched larger, a scroll can be shorter than a tap's wobble.
+    await evaluate(command, "document.documentElement.style.scrollPadding = '0'")
+    await command("Emulation.setPageScaleFactor", { pageScaleFactor: 4 })
+    await evaluate(command, `(${reach})(${reed})`)
+    const seen = `{
+      const box = ${reed}.getBoundingClientRect(), { offsetLeft, offsetTop, pageTop } = visualViewport
+      ;({ x: Math.max(box.x - offsetLeft, 0) + 20, y: box.y + 12 - offsetTop, pageTop, value: ${reed}.value })
+    }`
+    const before = await evaluate(command, seen)
+    await touch("touchStart", [{ x: before.x, y: before.y }])
+    for (const down of [4.5, 5, 6]) await touch("touchMove", [{ x: before.x, y: before.y + down }])
+    await until(command, `visualViewport.pageTop !== ${before.pageTop}`)
+    await touch("touchEnd", [], 0.1)
+    assert.equal(await evaluate(command, `${reed}.value`), before.value)
   })
 }
 

@@ -41,9 +41,12 @@ claim before barn.take_in(_) { herd.is_locked returned false }
 with speaker.AudioDevice = speaker.WebAudio {}
 
 view Page() {
+  // A browser only lets a touch be canceled where there's a handler for it, and a slider needs that
+  // even of the touches that just miss it. So the whole page has an empty one.
   <main
     class="light"
     on.keydown={keys.press(event)}
+    on.touchstart={}
     on.pointerup={hands.lift(event)}
     on.pointercancel={hands.let_go(event.id)}
   >

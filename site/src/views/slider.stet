@@ -36,6 +36,11 @@ pub view Slider(setting: Int, lowest: Int, highest: Int, on.slide: Int, on.lift,
     slide_to(touch)
   }
 
+  // The browser may start to scroll before the finger has gone far enough for `follow` to tell.
+  fn yield_to_scroll() {
+    if edit @finger is some(first) and first.gesture == :tapping { first.gesture = :scrolling }
+  }
+
   fn lift(event: TouchEvent) {
     first = copy @finger else return
     if event.target_touches.is_empty() { @finger = none }
@@ -66,6 +71,7 @@ pub view Slider(setting: Int, lowest: Int, highest: Int, on.slide: Int, on.lift,
     on.input={if @finger is none { on.slide(value) } else { put_knob_back(event.handle) }}
     on.touchstart={land(touches_of(event.handle))}
     on.touchmove={follow(touches_of(event.handle))}
+    on.pointercancel={yield_to_scroll()}
     on.touchend={lift(touches_of(event.handle))}
     on.touchcancel={lift(touches_of(event.handle))}
   />
