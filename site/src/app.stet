@@ -9,6 +9,7 @@ import ./state/play
 import ./state/speaker
 import ./views/bench { Bench }
 import ./views/delivery { Delivery }
+import ./views/portraits
 import ./views/shelf_controls { ShelfControls }
 import ./views/stage { Stage }
 import ./views/stalls { Barn }
@@ -38,7 +39,7 @@ claim never uses Deck.go_to except [play.go_to]
 claim before herd.store(_) { herd.is_locked returned false }
 claim before barn.take_in(_) { herd.is_locked returned false }
 
-with speaker.AudioDevice = speaker.WebAudio {}
+with speaker.AudioDevice = speaker.WebAudio {}, portraits.Viewport = portraits.WebViewport {}
 
 view Page() {
   // A browser only lets a touch be canceled where there's a handler for it, and a slider needs that

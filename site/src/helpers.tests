@@ -1,12 +1,20 @@
 import browser
 import test_tabs { BrowserTab, css, wait }
 import ./state/speaker { AudioDevice }
+import ./views/portraits { Viewport }
 
 // With this, a page test needs no real browser. test/listen.mjs checks the sound itself.
 pub data NoAudio {}
 
 pub NoAudio is AudioDevice {
   fn open(self) -> AudioContext? { none }
+}
+
+// Nor does one with rows in its lists, with this. test/long_lists.mjs checks the real thing.
+pub data NoViewport {}
+
+pub NoViewport is Viewport {
+  fn can_be_watched(self) -> Bool { false }
 }
 
 pub fn name_field(row: Int) -> Text { css(".tunes li:nth-child({row}) input") }

@@ -1,12 +1,13 @@
 // The button beside Stop.
 import test_tabs { css, open_tab, wait }
 import ./helpers {
-  NoAudio, dolly_flips_in, is_upright_and_silent, link_to, readout, record_a_tap, record_late_lamb,
-  titles,
+  NoAudio, NoViewport, dolly_flips_in, is_upright_and_silent, link_to, readout, record_a_tap,
+  record_late_lamb, titles,
 }
 import ./state/speaker
+import ./views/portraits
 
-with test_tabs, speaker.AudioDevice = NoAudio {}
+with test_tabs, speaker.AudioDevice = NoAudio {}, portraits.Viewport = NoViewport {}
 
 test "Play is unavailable with no tunes, and while recording" {
   tab = open_tab("/")

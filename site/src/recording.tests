@@ -1,8 +1,9 @@
 import test_tabs { BrowserTab, css, open_tab, wait }
-import ./helpers { NoAudio, name_field, readout, record_a_tap, record_duet, titles }
+import ./helpers { NoAudio, NoViewport, name_field, readout, record_a_tap, record_duet, titles }
 import ./state/speaker
+import ./views/portraits
 
-with test_tabs, speaker.AudioDevice = NoAudio {}
+with test_tabs, speaker.AudioDevice = NoAudio {}, portraits.Viewport = NoViewport {}
 
 test "a tune runs from the first move to Stop, and is listed after a reload" {
   tab = open_tab("/")

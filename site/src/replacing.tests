@@ -2,10 +2,11 @@
 import random
 import sim { always }
 import test_tabs { BrowserTab, css, open_tab, wait }
-import ./helpers { NoAudio, record_a_tap }
+import ./helpers { NoAudio, NoViewport, record_a_tap }
 import ./state/speaker
+import ./views/portraits
 
-with test_tabs, speaker.AudioDevice = NoAudio {}
+with test_tabs, speaker.AudioDevice = NoAudio {}, portraits.Viewport = NoViewport {}
 
 const buttercup = "Buttercup: 120 g, 10% leak, 32 mm reed, “oo”"
 const buttercup_lost = "Buttercup couldn't be kept, but Undo brings it back until you reload."

@@ -1,8 +1,9 @@
 import test_tabs { BrowserTab, css, open_tab, wait }
-import ./helpers { NoAudio }
+import ./helpers { NoAudio, NoViewport }
 import ./state/speaker
+import ./views/portraits
 
-with test_tabs, speaker.AudioDevice = NoAudio {}
+with test_tabs, speaker.AudioDevice = NoAudio {}, portraits.Viewport = NoViewport {}
 
 fn build_mabel(tab: BrowserTab) {
   tab.type("Name", "Mabel")

@@ -1,11 +1,12 @@
 // The bar, as a slider.
 import test_tabs { BrowserTab, css, open_blank_tab, open_tab, wait }
 import ./helpers {
-  NoAudio, dolly_flips_in, is_upright_and_silent, link_to, readout, record_late_lamb,
+  NoAudio, NoViewport, dolly_flips_in, is_upright_and_silent, link_to, readout, record_late_lamb,
 }
 import ./state/speaker
+import ./views/portraits
 
-with test_tabs, speaker.AudioDevice = NoAudio {}
+with test_tabs, speaker.AudioDevice = NoAudio {}, portraits.Viewport = NoViewport {}
 
 const bar = "Progress"
 

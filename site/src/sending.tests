@@ -2,10 +2,13 @@
 import bytes
 import codec
 import test_tabs { BrowserTab, css, open_tab, wait }
-import ./helpers { NoAudio, link_to, name_field, readout, record_a_tap, record_duet, titles }
+import ./helpers {
+  NoAudio, NoViewport, link_to, name_field, readout, record_a_tap, record_duet, titles,
+}
 import ./state/speaker
+import ./views/portraits
 
-with test_tabs, speaker.AudioDevice = NoAudio {}
+with test_tabs, speaker.AudioDevice = NoAudio {}, portraits.Viewport = NoViewport {}
 
 fn link_to_duet() -> Text {
   tab = open_tab("/")

@@ -1,8 +1,9 @@
 import test_tabs { becomes_true, css, open_tab, wait }
-import ./helpers { NoAudio }
+import ./helpers { NoAudio, NoViewport }
 import ./state/speaker
+import ./views/portraits
 
-with test_tabs, speaker.AudioDevice = NoAudio {}
+with test_tabs, speaker.AudioDevice = NoAudio {}, portraits.Viewport = NoViewport {}
 
 test "a name plate puts its can on the bench without flipping it" {
   tab = open_tab("/")

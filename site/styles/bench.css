@@ -143,7 +143,6 @@
 /* While they aren't drawn, they keep the height of a portrait that's 2.3rem wide. */
 .portraits {
   display: grid;
-  content-visibility: auto;
   min-height: calc(2.3rem * 218 / 184);
 
   svg { width: 100%; height: auto }

@@ -1,6 +1,4 @@
 // A can, cut open to show its works. It's drawn upright, around its center.
-import browser
-import ../rules/design { Design }
 import ../rules/parts { Parts }
 import ../rules/voice { Tone }
 import ../rules/works { travel }
@@ -30,23 +28,6 @@ pub view Cutaway(parts: Parts, place: Int = 0, tone: Tone? = none, gaze: F64 = 1
 
 pub view Portrait(parts: Parts) {
   <svg viewBox="-92 -120 184 218" aria-hidden="true"><Cutaway parts={parts}/></svg>
-}
-
-// For a row of a long list. Every shape in the page slows each frame, even if it's scrolled away,
-// so these are only drawn while the browser says that they're in sight or close to it.
-pub view Portraits(designs: [Design]) {
-  var is_far_off = false
-
-  fn look(handle: EventHandle) {
-    change = browser.event_of(handle)?.as<ContentVisibilityAutoStateChangeEvent>() else return
-    @is_far_off = change.skipped
-  }
-
-  <span class="portraits" on.contentvisibilityautostatechange={look(event.handle)}>
-    if not @is_far_off {
-      for at, can in designs key at { <Portrait parts={can.parts}/> }
-    }
-  </span>
 }
 
 view Weight(parts: Parts, place: Int) {

@@ -3,7 +3,7 @@ import icons { Icon }
 import ../state/barn { Stall }
 import ../state/herd
 import ../state/play
-import ./cutaway { Portraits }
+import ./portraits { Portraits }
 
 pub view Barn() {
   <section class="panel barn" aria-label="The barn" tabindex="-1">

@@ -6,7 +6,7 @@ import ../state/herd
 import ../state/links
 import ../state/play
 import ../state/tunes { Row }
-import ./cutaway { Portraits }
+import ./portraits { Portraits }
 
 pub view TuneList() {
   <section class="panel tunes" aria-label="Tunes" tabindex="-1">
