@@ -16,9 +16,13 @@ fn frame(edit toy: Shelf, edit ear: Ear, ticks: Int) -> List<Tone?> {
 
 // Lets the shelf move, and counts the calls that the speaker would get from each can.
 fn calls(edit toy: Shelf, seconds: Int, ticks_a_frame: Int = 4) -> List<Int> {
+  calls_in_frames(edit toy, List.filled(seconds * 250 / ticks_a_frame, ticks_a_frame))
+}
+
+fn calls_in_frames(edit toy: Shelf, frames: [Int]) -> List<Int> {
   var counts = List.filled(can_count, 0), was_silent = List.filled(can_count, true), ear = Ear()
-  for _ in 0..seconds * 250 / ticks_a_frame {
-    for spot, tone in frame(edit toy, edit ear, ticks_a_frame) {
+  for ticks in frames {
+    for spot, tone in frame(edit toy, edit ear, ticks) {
       if was_silent[spot] and tone is not none { counts[spot] += 1 }
       was_silent[spot] = tone is none
     }
@@ -46,6 +50,40 @@ test "a stutter is heard at every length of frame that the page allows" {
     counts.all(count => count >= 7)
   }
 }
+
+fn fewest_calls_in_a_shake(frames: [Int]) -> Int {
+  var toy = Shelf()
+  for spot in 0..can_count { toy.shake(spot) }
+  calls_in_frames(edit toy, frames).min() else panic("the shelf has cans")
+}
+
+// A real screen's frame isn't a whole number of ticks, so the page carries what's left to the next.
+// `carried` is how much of a tick it starts with, in parts of `rate`.
+fn three_seconds_at(rate: Int, carried: Int) -> List<Int> {
+  List.filled_by(3 * rate, at => (carried + 250 * (at + 1)) / rate - (carried + 250 * at) / rate)
+}
+
+test "a shake gives 14 calls on a steady screen of 25 frames a second, and at least 6 down to 10" {
+  set_time_limit(2m)
+  rate = each(10..=30)
+  for carried in [0, rate / 2, rate - 1] {
+    fewest = fewest_calls_in_a_shake(three_seconds_at(rate, carried))
+    expect if rate >= 25 { fewest == 14 } else { fewest >= 6 }
+  }
+}
+
+expect [12, 15].all(rate => fewest_calls_in_a_shake(three_seconds_at(rate, 0)) == 6)
+
+fn in_turn(one: Int, other: Int) -> List<Int> {
+  List.filled_by(1500 / (one + other), at => if at % 2 == 0 { one } else { other })
+}
+
+test "a shake gives at least 13 calls in uneven frames of up to 40 ms" {
+  set_time_limit(2m)
+  expect fewest_calls_in_a_shake(in_turn(each(1..=10), each(9, 10))) >= 13
+}
+
+expect fewest_calls_in_a_shake(in_turn(3, 10)) == 13
 
 test "a flip is one unbroken call at every length of frame" {
   var toy = Shelf()
