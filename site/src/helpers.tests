@@ -78,3 +78,5 @@ pub fn is_upright_and_silent(tab: BrowserTab) -> Bool {
     and tab.attribute(css(".shelf"), "transform") == "scale(1.000) rotate(0.0)"
     and tab.count(css(".sounding, .bubble")) == 0
 }
+
+pub fn complaints(tab: BrowserTab) -> List<Text> { tab.texts(css("[data-kind=error] > span")) }

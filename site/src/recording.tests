@@ -1,5 +1,5 @@
 import test_tabs { BrowserTab, css, open_tab, wait }
-import ./helpers { NoAudio, NoViewport, name_field, readout, record_a_tap, record_duet, titles }
+import ./helpers { NoAudio, NoViewport, complaints, name_field, readout, record_a_tap, record_duet, titles }
 import ./state/speaker
 import ./views/portraits
 
@@ -136,6 +136,32 @@ test "a removed tune can be brought back to its place, and otherwise stays gone"
   expect titles(tab) == ["Tune 2", "Tune 1"]
   tab.reload()
   expect titles(tab) == ["Tune 2", "Tune 1"]
+}
+
+test "a tune that the browser won't bring back is listed, and said not to be kept" {
+  tab = open_tab("/")
+  record_a_tap(tab)
+  tab.click("Remove Tune 1")
+  wait(100ms)
+  tab.set_storage_full(true)
+  tab.click("Bring back")
+  expect titles(tab) == ["Tune 1"]
+  expect tab.texts(css(".refused")) == ["Not kept, so it goes when you reload."]
+  expect complaints(tab)
+    == ["Tune 1 couldn't be kept. You can play it and send it until you reload."]
+  tab.reload()
+  expect titles(tab).is_empty() and tab.is_visible("The tunes that you record will be here.")
+}
+
+test "the words beside Loop name the newest tune, or say how to make one" {
+  tab = open_tab("/")
+  expect readout(tab) == ["Record, then play the cans."]
+  for _ in 0..2 { record_a_tap(tab) }
+  expect readout(tab) == ["Your newest tune is Tune 2."]
+  tab.type(name_field(1), "Reveille")
+  expect readout(tab) == ["Your newest tune is Reveille."]
+  tab.click("Remove Reveille")
+  expect readout(tab) == ["Your newest tune is Tune 1."]
 }
 
 test "two tabs that rename, remove and record at once keep each other's work" {

@@ -1,5 +1,5 @@
 import test_tabs { BrowserTab, css, open_tab, wait }
-import ./helpers { NoAudio, NoViewport }
+import ./helpers { NoAudio, NoViewport, complaints }
 import ./state/speaker
 import ./views/portraits
 
@@ -93,6 +93,19 @@ test "a can that's removed from the barn can be brought back" {
   expect tab.texts(css(".stall small")) == ["120 g, 10% leak, 32 mm reed, “oo”"]
 }
 
+test "a can that's saved again and then brought back is in the barn once" {
+  tab = open_tab("/")
+  for control in ["Save", "Remove Buttercup", "Save", "Bring back"] {
+    tab.click(control)
+    wait(100ms)
+  }
+
+  expect tab.texts(css(".stall b")) == ["Buttercup"]
+  tab.reload()
+  wait(100ms)
+  expect tab.texts(css(".stall b")) == ["Buttercup"]
+}
+
 test "two tabs that save at once keep both cans" {
   (first, second) = (open_tab("/"), open_tab("/"))
   second.click("Work on Dolly")
@@ -115,8 +128,6 @@ test "a can isn't called saved when the browser has no room, and can be saved la
   expect tab.is_visible("Saved") and tab.count(css(".stall")) == 1
 }
 
-fn complaints(tab: BrowserTab) -> List<Text> { tab.texts(css("[data-kind=error] > span")) }
-
 test "a can that the browser won't save isn't listed, and a notice says so until it's dismissed" {
   tab = open_tab("/")
   tab.set_frame_rate(1)
@@ -131,6 +142,23 @@ test "a can that the browser won't save isn't listed, and a notice says so until
   expect tab.is_visible("Saved") and tab.texts(css(".stall b")) == ["Buttercup"]
   tab.reload()
   expect tab.is_visible("Saved") and tab.texts(css(".stall b")) == ["Buttercup"]
+}
+
+test "Try again saves the can that was refused, and not the one that it has since become" {
+  tab = open_tab("/")
+  tab.set_storage_full(true)
+  tab.click("Save")
+  tab.type("Weight", "77")
+  expect complaints(tab) == ["Buttercup couldn't be kept."]
+  tab.set_storage_full(false)
+  tab.click("Try again")
+  wait(100ms)
+  refused: List<Text> = ["Buttercup", "120 g, 10% leak, 32 mm reed, “oo”"]
+  expect complaints(tab).is_empty() and tab.texts(css(".stall :is(b, small)")) == refused
+  expect tab.value("Weight") == "77"
+  tab.reload()
+  wait(100ms)
+  expect tab.texts(css(".stall :is(b, small)")) == refused
 }
 
 test "a can that the browser won't bring back isn't listed, and can be tried again until it is" {

@@ -39,6 +39,19 @@ test "a link offers its tune, which can be played and declined without anything 
   expect friend.address() == "/" and friend.is_disabled("Undo") and has_kept_nothing(friend)
 }
 
+test "Escape turns away a link's can or its tune, and nothing is kept" {
+  can = `{"name":"Mabel","parts":{"weight":173,"leak":61,"reed":27,"opening":"slit"}}`
+  links = ["/?can={can.percent_encode()}", link_to_duet()]
+  friend = open_tab("/", browser: "friend")
+  for link in links {
+    friend.visit(link)
+    expect friend.is_visible("No thanks")
+    friend.press("escape")
+    expect friend.count(css("dialog")) == 0 and friend.address() == "/"
+    expect friend.value("Name") == "Buttercup" and has_kept_nothing(friend)
+  }
+}
+
 test "keeping a tune twice gives one copy, even if it has been renamed" {
   link = link_to_duet()
   friend = open_tab(link, browser: "friend")

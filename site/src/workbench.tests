@@ -1,5 +1,5 @@
 import test_tabs { becomes_true, css, open_tab, wait }
-import ./helpers { NoAudio, NoViewport }
+import ./helpers { NoAudio, NoViewport, is_upright_and_silent }
 import ./state/speaker
 import ./views/portraits
 
@@ -13,6 +13,15 @@ test "a name plate puts its can on the bench without flipping it" {
   expect tab.value("Name") == "Dolly" and tab.is_checked("slot, eh")
   expect tab.texts(css(".reading")) == ["130 g", "45%", "14 mm"]
   expect tab.count(css(".sounding")) == 0
+}
+
+test "Enter or Space on a name plate puts its can on the bench, and moves no can" {
+  tab = open_tab("/")
+  for (name, key) in [("Zorp", "enter"), ("Clover", "space")] {
+    tab.press_in("Work on {name}", key)
+    wait(500ms)
+    expect tab.value("Name") == name and is_upright_and_silent(tab)
+  }
 }
 
 test "new parts are drawn in the chosen can, and in no other" {
@@ -135,6 +144,19 @@ test "playing another can in the middle of a slide doesn't rebuild that can" {
   tab.pointer_up()
   tab.click("Work on Dolly")
   expect tab.texts(css(".reading")) == ["130 g", "45%", "14 mm"]
+}
+
+test "the mouse on a part's slider keeps the bench on its can, but the mouse on Tilt doesn't" {
+  set_time_limit(2m)
+  (slider, shown) = each(("Weight", "Buttercup"), ("Tilt", "Dolly"))
+  tab = open_tab("/")
+  tab.set_frame_rate(10)
+  tab.point_at(slider, 100.0, 12.0)
+  tab.pointer_down()
+  tab.press("2")
+  expect tab.value("Name") == shown
+  tab.pointer_up()
+  expect tab.value("Name") == shown
 }
 
 test "a slide changes only the can that it began on, however another is played meanwhile" {
