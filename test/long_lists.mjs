@@ -1,7 +1,7 @@
 #!/usr/bin/env node
 // Counts the shelf's frames with empty lists, and then with 100 tunes and 100 cans in the barn.
 import assert from "node:assert/strict"
-import { evaluate, press, until, withTab } from "./support/chromium.mjs"
+import { withTab } from "./support/tab.mjs"
 
 // Each screen, with each panel that could be in view beside the shelf.
 const places = [
@@ -15,14 +15,11 @@ const places = [
 
 // These run in the page. The first gives each tune and each saved can a name of its own.
 async function keepAHundred() {
-  const name = document.querySelector("[aria-label=Name]")
-  const buttons = [...document.querySelectorAll(".transport button, fieldset button")]
   for (let count = 1; count <= 100; count++) {
-    name.value = `Can ${count}`
-    name.dispatchEvent(new Event("input", { bubbles: true }))
+    typeInto("[aria-label=Name]", `Can ${count}`)
     for (const label of ["Save", "Record", "Flip", "Stop"]) {
       await new Promise(resolve => setTimeout(resolve))
-      buttons.find(it => it.textContent === label).click()
+      activate(label)
     }
   }
 }
@@ -35,21 +32,21 @@ async function countFrames(seconds) {
   return count
 }
 
-await withTab(process.env.SITE, async (command, address) => {
+await withTab(async tab => {
   async function rock({ width, height, panel, seconds }) {
-    await command("Emulation.setDeviceMetricsOverride", { width, height, deviceScaleFactor: 1, mobile: false })
-    await press(command, "Rock")
-    await evaluate(command, `document.querySelector("${panel}").scrollIntoView()`)
-    const frames = await evaluate(command, `(${countFrames})(${seconds})`)
-    await press(command, "Tidy up")
+    await tab.resize(width, height)
+    await tab.activate("Rock")
+    await tab.evaluate(`document.querySelector("${panel}").scrollIntoView()`)
+    const frames = await tab.run(countFrames, seconds)
+    await tab.activate("Tidy up")
     return frames
   }
 
-  await command("Page.navigate", { url: address })
+  await tab.visit()
   const withNone = []
   for (const place of places) withNone.push(await rock(place))
-  await evaluate(command, `(${keepAHundred})()`)
-  await until(command, "document.querySelectorAll('.tunes li, .barn li').length === 200")
+  await tab.run(keepAHundred)
+  await tab.until("document.querySelectorAll('.tunes li, .barn li').length === 200")
 
   // Other tests share the machine, and can slow any one count.
   for (const [at, place] of places.entries()) {
@@ -60,30 +57,27 @@ await withTab(process.env.SITE, async (command, address) => {
 
   // A row is as tall out of sight as in it, or the lists would jump as they're scrolled.
   const heights = "new Set([...document.querySelectorAll('.cast > :first-child')].map(it => it.offsetHeight)).size"
-  assert.equal(await evaluate(command, heights), 1)
+  assert.equal(await tab.evaluate(heights), 1)
 
   // Tab goes through each tune's five controls, and on through each can's two.
-  async function key(key, windowsVirtualKeyCode, text) {
-    for (const type of ["keyDown", "keyUp"]) await command("Input.dispatchKeyEvent", { type, key, windowsVirtualKeyCode, text })
-  }
   async function tabTo(label, presses) {
-    await Promise.all(Array.from({ length: presses }, () => key("Tab", 9)))
-    assert.equal(await evaluate(command, "document.activeElement.ariaLabel"), label)
+    await Promise.all(Array.from({ length: presses }, () => tab.pressKey("Tab")))
+    assert.equal(await tab.evaluate("document.activeElement.ariaLabel"), label)
   }
   const shownInRow = "document.activeElement.closest('li').querySelectorAll('.cutaway').length"
 
-  await evaluate(command, "document.querySelector('.tunes input').focus()")
+  await tab.evaluate("document.querySelector('.tunes input').focus()")
   await tabTo("Play Tune 1", 99 * 5 + 2)
-  await until(command, `${shownInRow} === 6`)
+  await tab.until(`${shownInRow} === 6`)
   assert.equal(
-    await evaluate(command, "document.querySelector('.tunes li:last-child .cast').innerText"),
+    await tab.evaluate("document.querySelector('.tunes li:last-child .cast').innerText"),
     "Can 1, Dolly, Zorp, Bramble, Ambassador, Clover",
   )
   await tabTo("Remove Can 100", 2 + 100 * 2)
-  await until(command, `${shownInRow} === 1`)
+  await tab.until(`${shownInRow} === 1`)
 
-  await press(command, "Loop")
-  await evaluate(command, "document.querySelector('[aria-label=\"Play Tune 1\"]').focus()")
-  await key("Enter", 13, "\r")
-  assert.equal(await until(command, "document.querySelector('.readout b')?.textContent"), "Tune 1")
+  await tab.activate("Loop")
+  await tab.evaluate("elementOf('Play Tune 1').focus()")
+  await tab.pressKey("Enter")
+  assert.equal(await tab.textOf(".readout b"), "Tune 1")
 })

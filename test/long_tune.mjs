@@ -2,7 +2,8 @@
 // Records a minute of six fingers dragging, and plays it from its link, on a host that refuses long
 // requests and in a browser whose Math gives other answers. Then it drags the bar about in it.
 import assert from "node:assert/strict"
-import { evaluate, until, withTab } from "./support/chromium.mjs"
+import { catchCopies } from "./support/in_page.mjs"
+import { withTab } from "./support/tab.mjs"
 
 // These run in the page. The first lets the script draw frames itself, much faster than a screen.
 function takeOver() {
@@ -18,18 +19,12 @@ function takeOver() {
     for (const draw of waiting.splice(0)) draw(now)
     await settle()
   }
-  window.press = label => {
-    const button = [...document.querySelectorAll("button")].find(it => (it.ariaLabel ?? it.textContent) === label)
-    button?.click()
-    return button !== undefined
-  }
   window.note = seen => {
     const tick = document.querySelector("progress")?.value
     const drawn = [...document.querySelectorAll(".stage :is(.weight, .turning)")]
     if (tick) seen[tick] = drawn.map(it => it.getAttribute("transform")).join()
   }
   Element.prototype.setPointerCapture = () => {}
-  navigator.clipboard.writeText = async text => { window.copied = text }
 }
 
 function spoilMath() {
@@ -46,7 +41,7 @@ async function dragForAMinute() {
     can.dispatchEvent(new PointerEvent(type, { bubbles: true, pointerId: at + 2, clientX, clientY }))
   })
   await frame(0)
-  press("Record")
+  activate("Record")
   point("pointerdown", 0)
   for (let count = 1; count <= 61 * 60; count++) {
     point("pointermove", count)
@@ -59,7 +54,7 @@ async function dragForAMinute() {
 async function playAt15FramesASecond() {
   const seen = {}
   await frame(0)
-  press("Play it")
+  activate("Play it")
   for (let count = 0; count < 61 * 15; count++) {
     await frame(1000 / 15)
     note(seen)
@@ -69,7 +64,7 @@ async function playAt15FramesASecond() {
 
 async function dragTheBarTo(ticks) {
   const seen = {}, delays = []
-  press("Play it")
+  activate("Play it")
   await frame(0)
   const bar = document.querySelector("[role=slider]"), { x, width } = bar.getBoundingClientRect()
   const point = (type, tick) =>
@@ -83,40 +78,35 @@ async function dragTheBarTo(ticks) {
     note(seen)
   }
   point("pointerup", 0)
-  press("Stop")
+  activate("Stop")
   return { seen, delays }
 }
 
 const median = numbers => numbers.toSorted((a, b) => a - b)[numbers.length >> 1]
 
-async function open(command, url, scripts) {
-  await command("Page.enable")
-  for (const script of scripts) await command("Page.addScriptToEvaluateOnNewDocument", { source: `(${script})()` })
-  await command("Page.navigate", { url })
-  await until(command, "!!document.querySelector('.mount')")
-}
-
 let recorded, fragment
-await withTab(process.env.SITE, async (command, address) => {
-  await open(command, address, [takeOver])
-  recorded = await evaluate(command, `(${dragForAMinute})()`)
-  await until(command, "press('Copy link to Tune 1')")
-  fragment = (await until(command, "window.copied")).slice(address.length)
+await withTab(async tab => {
+  for (const change of [takeOver, catchCopies]) await tab.runOnLoad(change)
+  await tab.visit()
+  recorded = await tab.run(dragForAMinute)
+  await tab.activate("Copy link to Tune 1")
+  fragment = (await tab.until("window.copied")).slice(tab.address.length)
 })
 
-await withTab(process.env.SITE, async (command, address) => {
+await withTab(async tab => {
   assert(fragment.length > 8000)
-  assert.equal((await fetch(`${address}?${fragment.slice(1, 8001)}`)).status, 414)
-  await open(command, address + fragment, [takeOver, spoilMath])
-  assert.equal(await until(command, "document.querySelector('.delivery p')?.textContent"), "Tune 1, 60.0 s")
-  const played = await evaluate(command, `(${playAt15FramesASecond})()`)
+  assert.equal((await fetch(`${tab.address}?${fragment.slice(1, 8001)}`)).status, 414)
+  for (const change of [takeOver, spoilMath]) await tab.runOnLoad(change)
+  await tab.visit(fragment)
+  assert.equal(await tab.textOf(".delivery p"), "Tune 1, 60.0 s")
+  const played = await tab.run(playAt15FramesASecond)
   const both = Object.keys(played).filter(tick => tick in recorded)
   assert(new Set(both.map(tick => played[tick])).size > 500, `only ${both.length} moments were drawn by both`)
   for (const tick of both) assert.equal(played[tick], recorded[tick], `at tick ${tick}`)
 
   // The bar goes straight to the end, and then backward all the way.
   const stops = Object.keys(recorded).filter((_, at) => at % 47 === 0).reverse()
-  const { seen, delays } = await evaluate(command, `(${dragTheBarTo})([${stops}])`)
+  const { seen, delays } = await tab.run(dragTheBarTo, stops.map(Number))
   assert(stops.length > 70)
   for (const tick of stops) assert.equal(seen[tick], recorded[tick], `dragged to tick ${tick}`)
 
@@ -124,8 +114,8 @@ await withTab(process.env.SITE, async (command, address) => {
   const [late, early] = [median(delays.slice(0, 11)), median(delays.slice(-11))]
   assert(late < 5 * early + 2, `a step back takes ${late} ms near the end, and ${early} near the start`)
 
-  await until(command, "press('Keep it')")
-  await until(command, "!!document.querySelector('[data-kind=success]')")
-  await command("Page.navigate", { url: `${address}?again` })
-  assert.equal(await until(command, "location.search && document.querySelector('.length')?.textContent"), "60.0 s")
+  await tab.activate("Keep it")
+  await tab.until("!!document.querySelector('[data-kind=success]')")
+  await tab.visit()
+  assert.equal(await tab.textOf(".length"), "60.0 s")
 })

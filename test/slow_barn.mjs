@@ -1,9 +1,9 @@
 #!/usr/bin/env node
 // Saves and replaces cans while the barn is still being read or written, which a page test can't set up.
 import assert from "node:assert/strict"
-import { evaluate, until, withTab } from "./support/chromium.mjs"
+import { withTab } from "./support/tab.mjs"
 
-// These three run in the page. The first stalls the barn's database until `openBarn` is called.
+// These two run in the page. The first stalls the barn's database until `openBarn` is called.
 function stallDatabases() {
   const opened = new Promise(resolve => { window.openBarn = resolve })
   const open = IDBFactory.prototype.open
@@ -17,13 +17,6 @@ function stallDatabases() {
   }
 }
 
-function press(label) {
-  const buttons = [...document.querySelectorAll("button, [role=button]")]
-  const button = buttons.find(it => (it.ariaLabel ?? it.textContent) === label)
-  button?.dispatchEvent(new MouseEvent("click", { bubbles: true }))
-  return button !== undefined
-}
-
 // Cans used to be saved under random ids, and those can only be found by reading the barn.
 function useRandomId() {
   const put = IDBObjectStore.prototype.put, key = `barn/${crypto.randomUUID()}`
@@ -33,37 +26,30 @@ function useRandomId() {
   }
 }
 
-const mayLeave = "dispatchEvent(new Event('beforeunload', { cancelable: true }))"
-const inBarn = "[...document.querySelectorAll('.stall b')].map(it => it.textContent)"
+await withTab(async tab => {
+  const inBarn = () => tab.texts(".stall b")
+  await tab.visit()
+  await tab.activate("Work on Dolly")
+  await tab.run(useRandomId)
+  await tab.activate("Save")
+  await tab.until("window.hasUsedRandomId && mayLeave()")
 
-await withTab(process.env.SITE, async (command, address) => {
-  const click = label => until(command, `(${press})(${JSON.stringify(label)})`)
-  await command("Page.enable")
-  await command("Page.navigate", { url: address })
-  await click("Work on Dolly")
-  await evaluate(command, `(${useRandomId})()`)
-  await click("Save")
-  await until(command, `window.hasUsedRandomId && ${mayLeave}`)
+  await tab.runOnLoad(stallDatabases)
+  await tab.visit()
+  await tab.activate("Surprise me", "Undo", "Surprise me", "Work on Dolly", "Surprise me")
+  assert.equal(await tab.evaluate("mayLeave()"), false, "the tab can close before the can is stored")
+  assert.deepEqual(await tab.texts("[data-kind=success]"), [])
 
-  await command("Page.addScriptToEvaluateOnNewDocument", { source: `(${stallDatabases})()` })
-  await command("Page.navigate", { url: address })
-  await until(command, "'openBarn' in window")
+  await tab.evaluate("openBarn()")
+  await tab.until("mayLeave()")
+  assert.deepEqual(await inBarn(), ["Buttercup", "Dolly"])
 
-  for (const label of ["Surprise me", "Undo", "Surprise me", "Work on Dolly", "Surprise me"]) await click(label)
-  assert.equal(await evaluate(command, mayLeave), false, "the tab can close before the can is stored")
-  assert.equal(await evaluate(command, "document.querySelector('[data-kind=success]')"), null)
+  await tab.visit()
+  await tab.activate("Work on Zorp", "Save", "Save")
+  assert.equal(await tab.evaluate("mayLeave()"), false, "the tab can close before Zorp is saved")
+  assert.deepEqual(await inBarn(), [])
 
-  await evaluate(command, "openBarn()")
-  await until(command, mayLeave)
-  assert.deepEqual(await evaluate(command, inBarn), ["Buttercup", "Dolly"])
-
-  await command("Page.navigate", { url: `${address}?again` })
-  await until(command, "location.search && 'openBarn' in window")
-  for (const label of ["Work on Zorp", "Save", "Save"]) await click(label)
-  assert.equal(await evaluate(command, mayLeave), false, "the tab can close before Zorp is saved")
-  assert.deepEqual(await evaluate(command, inBarn), [])
-
-  await evaluate(command, "openBarn()")
-  await until(command, mayLeave)
-  assert.deepEqual(await evaluate(command, inBarn), ["Buttercup", "Dolly", "Zorp"])
+  await tab.evaluate("openBarn()")
+  await tab.until("mayLeave()")
+  assert.deepEqual(await inBarn(), ["Buttercup", "Dolly", "Zorp"])
 })
