@@ -2,8 +2,10 @@
 // Listens to what the built page really sends to the speakers, which a page test can't hear.
 import assert from "node:assert/strict"
 import { setTimeout as sleep } from "node:timers/promises"
-import { withTab } from "./support/chromium.mjs"
-import { addMicrophone } from "./support/microphone.mjs"
+import {
+  addMicrophone, assertTopPitch, isCalling, isHeard, isSilent, listen, listenToFlip,
+} from "./support/microphone.mjs"
+import { withTab } from "./support/tab.mjs"
 
 // This runs in the page, and holds each frame back by `frameDelay` milliseconds.
 function addFrameDelay() {
@@ -13,146 +15,120 @@ function addFrameDelay() {
     frameDelay ? setTimeout(() => request(draw), frameDelay) : request(draw)
 }
 
-await withTab(process.env.SITE, async (command, address) => {
-  const read = async expression =>
-    (await command("Runtime.evaluate", { expression, returnByValue: true })).result.value
+async function firstFlipIsHeard(tab) {
+  await tab.mouseClick("Flip Zorp")
+  await tab.until(isHeard)
+  await tab.until(isSilent)
+}
 
-  async function until(expression, meanwhile = async () => {}) {
-    const deadline = Date.now() + 40_000
-    while (!await read(expression)) {
-      assert(Date.now() < deadline, `never true: ${expression}`)
-      await meanwhile()
-      await sleep(30)
-    }
-  }
+async function soundCanBeTurnedOffAndOn(tab) {
+  await tab.mouseClick("Sound", "Flip Zorp")
+  await tab.until(isCalling)
+  await tab.until(`!${isCalling}`, async () => assert.equal(await tab.evaluate("loudest()"), 0))
 
-  // Presses the middle of a control, and returns a function that lets go.
-  async function press(label) {
-    const element = `[...document.querySelectorAll("button, [role=button], [role=slider]")]
-      .find(it => (it.ariaLabel ?? it.textContent) === "${label}")`
-    await until(`!!${element}`)
-    await read(`${element}.scrollIntoView({ block: "nearest" })`)
-    const box = await read(`${element}.getBoundingClientRect().toJSON()`)
-    const at = { x: box.x + box.width / 2, y: box.y + box.height / 2, button: "left", clickCount: 1 }
-    await command("Input.dispatchMouseEvent", { type: "mousePressed", ...at })
-    return () => command("Input.dispatchMouseEvent", { type: "mouseReleased", ...at })
-  }
+  await tab.mouseClick("Sound", "Flip Buttercup")
+  await tab.until(isHeard)
+  await tab.until(isSilent)
+}
 
-  const click = async label => (await press(label))()
-
-  const isSounding = "!!document.querySelector('.sounding')"
-  const isSilent = `!${isSounding} && loudest() === 0`
-  await command("Page.enable")
-  for (const script of [addMicrophone, addFrameDelay]) {
-    await command("Page.addScriptToEvaluateOnNewDocument", { source: `(${script})()` })
-  }
-  await command("Page.navigate", { url: address })
-
-  // The very first flip is heard, and ends in exact silence.
-  await click("Flip Zorp")
-  await until("loudest() > 0.05")
-  await until(isSilent)
-
-  // With the sound off, a can works without being heard.
-  await click("Sound")
-  await click("Flip Zorp")
-  await until(isSounding)
-  await until(`!${isSounding}`, async () => assert.equal(await read("loudest()"), 0))
-
-  await click("Sound")
-  await click("Flip Buttercup")
-  await until("loudest() > 0.05")
-  await until(isSilent)
-
+async function callsMatchWhatIsShown(tab) {
   const overhangs = []
   for (const [name, side] of [["Buttercup", 0], ["Clover", 1], ["Bramble", 0]]) {
-    await read("window.finish = record()")
-    await click(`Flip ${name}`)
-    await until(isSounding)
-    await until(isSilent)
-    const { pitches, peaks, overhang } = await read("finish()")
-    overhangs.push(overhang)
-
-    // A call has the pitch that the workbench shows. It holds that for about half its length.
-    const caption = await read("document.querySelector('figcaption').textContent")
-    const shown = Number(caption.match(/up to (\d+) Hz/)[1])
-    const heard = pitches.sort((a, b) => a - b)[Math.floor(0.7 * pitches.length)]
-    assert(Math.abs(heard / shown - 1) < 0.03, `${name} shows ${shown} Hz, and plays ${heard}`)
-    assert(peaks[side] > 1.5 * peaks[1 - side], `${name}'s left and right peak at ${peaks}`)
+    const call = await listenToFlip(tab, name)
+    const shown = (await tab.textOf("figcaption")).match(/up to (\d+) Hz/)[1]
+    assertTopPitch(call, Number(shown), name)
+    assert(call.peaks[side] > 1.5 * call.peaks[1 - side], `${name}'s left and right peak at ${call.peaks}`)
+    overhangs.push(call.overhang)
   }
 
   // A reed is told when its weight stops, and isn't just left to time out after 250 ms. A busy
   // machine can hold up any one message, so this goes by the quickest.
   assert(Math.min(...overhangs) < 0.1, `the calls outlasted their weights by ${overhangs} s`)
+}
 
-  // A tune is heard at the pitch that it was played at.
-  await click("Record")
-  await click("Flip Buttercup")
-  await until(isSounding)
-  await until(isSilent)
-  await click("Stop")
-  await read("window.finish = record()")
-  await click("Play Tune 1")
-  await until(isSounding)
-  await until(`${isSilent} && document.querySelector("#stop").disabled`)
-  const replayed = (await read("finish()")).pitches.sort((a, b) => a - b)
-  const top = replayed[Math.floor(0.7 * replayed.length)]
-  assert(Math.abs(top / 132 - 1) < 0.03, `Buttercup's tune plays ${top} Hz`)
+// This leaves Tune 1 in the list.
+async function tuneKeepsItsPitch(tab) {
+  await tab.mouseClick("Record")
+  await listenToFlip(tab, "Buttercup")
+  await tab.mouseClick("Stop")
+  const replayed = await listen(tab, async () => {
+    await tab.mouseClick("Play Tune 1")
+    await tab.until(isCalling)
+    await tab.until(`${isSilent} && elementOf("Stop").disabled`)
+  })
+  assertTopPitch(replayed, 132, "Buttercup's tune")
+}
 
-  // Stop and Record each end a call at once. Each has three tries, for the same reason as above.
+// Each has three tries, since a busy machine can hold up any one message.
+async function stopAndRecordEndACallAtOnce(tab) {
   for (const [start, end] of [["Play Tune 1", "Stop"], ["Flip Buttercup", "Record"]]) {
     const tails = []
     while (tails.length < 3 && !tails.some(tail => tail < 0.1)) {
-      await read("window.finish = record()")
-      await click(start)
-      await until(`${isSounding} && loudest() > 0.05`)
-      await click(end)
-      await until(isSilent)
-      tails.push((await read("finish()")).overhang)
-      if (end === "Record") await click("Stop")
+      const { overhang } = await listen(tab, async () => {
+        await tab.mouseClick(start)
+        await tab.until(`${isCalling} && ${isHeard}`)
+        await tab.mouseClick(end)
+        await tab.until(isSilent)
+      })
+      tails.push(overhang)
+      if (end === "Record") await tab.mouseClick("Stop")
     }
     assert(Math.min(...tails) < 0.1, `the calls outlasted ${end} by ${tails} s`)
   }
+}
 
-  // A call that's paused or held is silent, and is heard again when the tune carries on. The tune is
-  // nearly all one call, and it loops, so that a slow machine can't miss it.
-  await click("Loop")
-  await click("Record")
-  await click("Flip Buttercup")
-  await until("document.querySelector('progress').value > 300")
-  await click("Stop")
-  await click("Play Tune 2")
+// The tune is nearly all one call, and it loops, so that a slow machine can't miss it.
+async function haltedTuneIsSilentUntilItCarriesOn(tab) {
+  await tab.mouseClick("Loop", "Record", "Flip Buttercup")
+  await tab.until("document.querySelector('progress').value > 300")
+  await tab.mouseClick("Stop", "Play Tune 2")
   const pause = async () => {
-    await click("Pause")
-    return () => click("Play")
+    await tab.mouseClick("Pause")
+    return () => tab.mouseClick("Play")
   }
-  for (const halt of [pause, () => press("Progress")]) {
-    await until(`${isSounding} && loudest() > 0.05`)
+  const holdTheBar = () => tab.mouseDown("Progress")
+  for (const halt of [pause, holdTheBar]) {
+    await tab.until(`${isCalling} && ${isHeard}`)
     const carryOn = await halt()
-    await until("loudest() === 0")
+    await tab.until("loudest() === 0")
     await sleep(500)
-    assert.equal(await read("loudest()"), 0)
+    assert.equal(await tab.evaluate("loudest()"), 0)
     await carryOn()
-    await until("loudest() > 0.05")
+    await tab.until(isHeard)
   }
-  await click("Stop")
-  await until(isSilent)
+  await tab.mouseClick("Stop")
+  await tab.until(isSilent)
+}
 
-  // A shake stutters even at ten frames a second.
-  await read("frameDelay = 100")
-  await until("restarts() >= 2", async () => {
-    if (await read(isSilent)) {
-      await command("Input.dispatchKeyEvent", { type: "keyDown", key: "s", code: "KeyS" })
-      await command("Input.dispatchKeyEvent", { type: "keyUp", key: "s", code: "KeyS" })
+async function shakeStuttersAtTenFramesASecond(tab) {
+  await tab.evaluate("frameDelay = 100")
+  await tab.until("restarts() >= 2", async () => {
+    if (await tab.evaluate(isSilent)) {
+      await tab.pressKey("s")
       await sleep(500)
     }
   })
-  await read("frameDelay = 0")
-  await until(`!document.querySelector('.bubble') && ${isSilent}`)
+  await tab.evaluate("frameDelay = 0")
+  await tab.until(`!document.querySelector('.bubble') && ${isSilent}`)
+}
 
-  // When frames stop, as in a hidden tab, the weight hangs in mid-fall and its voice ends.
-  await click("Flip Buttercup")
-  await until("loudest() > 0.05")
-  await read("frameDelay = 1e6")
-  await until(`${isSounding} && loudest() === 0`)
+// As in a hidden tab, the weight hangs in mid-fall. The page draws nothing more after this.
+async function voiceEndsWhenFramesStop(tab) {
+  await tab.mouseClick("Flip Buttercup")
+  await tab.until(isHeard)
+  await tab.evaluate("frameDelay = 1e6")
+  await tab.until(`${isCalling} && loudest() === 0`)
+}
+
+await withTab(async tab => {
+  for (const change of [addMicrophone, addFrameDelay]) await tab.runOnLoad(change)
+  await tab.visit()
+  await firstFlipIsHeard(tab)
+  await soundCanBeTurnedOffAndOn(tab)
+  await callsMatchWhatIsShown(tab)
+  await tuneKeepsItsPitch(tab)
+  await stopAndRecordEndACallAtOnce(tab)
+  await haltedTuneIsSilentUntilItCarriesOn(tab)
+  await shakeStuttersAtTenFramesASecond(tab)
+  await voiceEndsWhenFramesStop(tab)
 })

@@ -2,70 +2,56 @@
 // Listens to the built page while its host is slow or out of reach, or its browser has no sound.
 import assert from "node:assert/strict"
 import { setTimeout as sleep } from "node:timers/promises"
-import { evaluate, until, withTab } from "./support/chromium.mjs"
-import { addMicrophone } from "./support/microphone.mjs"
+import { addMicrophone, assertTopPitch, listen, listenToFlip } from "./support/microphone.mjs"
+import { withTab } from "./support/tab.mjs"
 
 const notLoaded = "The cans' sound couldn't be loaded. Check your connection."
 const cantPlay = "This browser won't play the cans' sound, but you can still watch them."
-const notices = "[...document.querySelectorAll('.toast > span')].map(it => it.textContent)"
-const isSounding = "!!document.querySelector('.sounding')"
+const notice = ".toast > span"
 
-async function open(command, address) {
-  await command("Page.enable")
-  await command("Page.addScriptToEvaluateOnNewDocument", { source: `(${addMicrophone})()` })
-  await command("Emulation.setDeviceMetricsOverride", { width: 1280, height: 800, deviceScaleFactor: 1, mobile: false })
-  await command("Page.navigate", { url: address })
-  await until(command, "!!document.querySelector('.mount')")
+function withMicrophone(steps) {
+  return withTab(async tab => {
+    await tab.runOnLoad(addMicrophone)
+    await tab.resize(1280, 800)
+    await steps(tab)
+  })
 }
 
-async function click(command, selector) {
-  const box = await until(command, `document.querySelector("${selector}")?.getBoundingClientRect().toJSON()`)
-  const at = { x: box.x + box.width / 2, y: box.y + box.height / 2, button: "left", clickCount: 1 }
-  for (const type of ["mousePressed", "mouseReleased"]) await command("Input.dispatchMouseEvent", { type, ...at })
+async function assertHeard(tab, name, hertz) {
+  await tab.until("!document.querySelector('.bubble')")
+  assertTopPitch(await listenToFlip(tab, name), hertz, name)
 }
 
-const flip = (command, name) => click(command, `[aria-label='Flip ${name}']`)
-
-// The call holds its top pitch for about half its length, and ends in exact silence.
-async function hear(command, name, hertz) {
-  await evaluate(command, "window.finish = record()")
-  await flip(command, name)
-  await until(command, isSounding)
-  await until(command, `!${isSounding} && loudest() === 0`)
-  const pitches = (await evaluate(command, "finish()")).pitches.sort((a, b) => a - b)
-  const heard = pitches[Math.floor(0.7 * pitches.length)]
-  assert(Math.abs(heard / hertz - 1) < 0.03, `${name} should reach ${hertz} Hz, and played ${heard}`)
+async function assertNotices(tab, expected, why) {
+  if (expected.length > 0) await tab.textOf(notice)
+  assert.deepEqual(await tab.texts(notice), expected, why)
 }
 
 // The connection is cut as soon as the page has its own script.
-await withTab(process.env.SITE, async (command, address, host) => {
+async function soundComesBackWithTheConnection(tab) {
   let isCut = false
-  host.interfere = (path, response) => {
+  tab.host.interfere = (path, response) => {
     if (isCut) return response.destroy()
     isCut = path.endsWith(".js")
   }
-  await open(command, address)
+  await tab.visit()
   for (const _ of [1, 2, 3]) {
-    await flip(command, "Buttercup")
+    await tab.mouseClick("Flip Buttercup")
     await sleep(300)
   }
-  await until(command, `${notices}.length`)
-  assert.deepEqual(await evaluate(command, notices), [notLoaded])
+  await assertNotices(tab, [notLoaded])
 
-  await until(command, "!document.querySelector('.bubble')")
-  host.interfere = undefined
-  await hear(command, "Dolly", 331)
-  assert.deepEqual(await evaluate(command, notices), [])
-})
+  tab.host.interfere = undefined
+  await assertHeard(tab, "Dolly", 331)
+  await assertNotices(tab, [])
+}
 
-await withTab(process.env.SITE, async (command, address, host) => {
-  host.interfere = () => sleep(2000, false)
-  await open(command, address)
-  await evaluate(command, "window.finish = record()")
-  await sleep(5000)
-  assert.deepEqual((await evaluate(command, "finish()")).peaks, [0, 0])
-  await hear(command, "Buttercup", 132)
-})
+async function slowHostLosesNoCall(tab) {
+  tab.host.interfere = () => sleep(2000, false)
+  await tab.visit()
+  assert.deepEqual((await listen(tab, () => sleep(5000))).peaks, [0, 0])
+  await assertHeard(tab, "Buttercup", 132)
+}
 
 const outages = {
   "an error": response => response.writeHead(503).end(),
@@ -74,36 +60,31 @@ const outages = {
     response.writeHead(200, { "content-type": "text/javascript", "content-length": 99 }).write("//", () => response.destroy()),
 }
 
-// However the host lets the page down, each press tries again, and there's one notice at most.
-for (const [outage, answer] of Object.entries(outages)) {
-  await withTab(process.env.SITE, async (command, address, host) => {
-    let scripts = 0
-    host.interfere = (path, response) => {
-      if (!path.endsWith(".js") || ++scripts === 1) return false
-      answer(response)
-      return true
-    }
-    await open(command, address)
+async function eachPressTriesAgainWithOneNoticeAtMost(tab, outage) {
+  let scripts = 0
+  tab.host.interfere = (path, response) => {
+    if (!path.endsWith(".js") || ++scripts === 1) return false
+    outages[outage](response)
+    return true
+  }
+  await tab.visit()
+  await sleep(500)
+
+  async function failAgain(step, expected) {
+    const before = scripts
+    await step()
     await sleep(500)
+    await assertNotices(tab, expected, outage)
+    assert(scripts > before, `after ${outage}, ${step} didn't try again`)
+  }
 
-    async function failAgain(press, expected) {
-      const before = scripts
-      await press()
-      await sleep(500)
-      if (expected.length > 0) await until(command, `${notices}.length`)
-      assert.deepEqual(await evaluate(command, notices), expected, outage)
-      assert(scripts > before, `after ${outage}, ${press} didn't try again`)
-    }
-
-    await failAgain(() => flip(command, "Zorp"), [notLoaded])
-    await failAgain(() => command("Input.dispatchKeyEvent", { type: "keyDown", key: "x" }), [notLoaded])
-    await failAgain(() => click(command, ".toast > button:not(.toast-dismiss)"), [notLoaded])
-    await failAgain(() => click(command, ".toast-dismiss"), [])
-    await failAgain(() => evaluate(command, "document.querySelector('h1').click()"), [notLoaded])
-    host.interfere = undefined
-    await until(command, "!document.querySelector('.bubble')")
-    await hear(command, "Buttercup", 132)
-  })
+  await failAgain(() => tab.mouseClick("Flip Zorp"), [notLoaded])
+  await failAgain(() => tab.pressKey("x"), [notLoaded])
+  await failAgain(() => tab.mouseClick("Try again"), [notLoaded])
+  await failAgain(() => tab.mouseClick({ css: ".toast-dismiss" }), [])
+  await failAgain(() => tab.activate({ css: "h1" }), [notLoaded])
+  tab.host.interfere = undefined
+  await assertHeard(tab, "Buttercup", 132)
 }
 
 // These run in the page.
@@ -115,18 +96,19 @@ const lacks = [
   () => AudioContext.prototype.resume = () => Promise.reject(new DOMException("", "InvalidStateError")),
 ]
 
-// Only a browser that can't play the sound is blamed, and only after a press.
-await withTab(process.env.SITE, async (command, address) => {
-  await open(command, address)
-  for (const [at, lack] of lacks.entries()) {
-    const script = await command("Page.addScriptToEvaluateOnNewDocument", { source: `(${lack})()` })
-    await command("Page.navigate", { url: `${address}?${at}` })
-    await until(command, `location.search === "?${at}" && !!document.querySelector('.mount')`)
+async function browserWithNoSoundIsBlamedOnlyAfterAPress(tab) {
+  for (const lack of lacks) {
+    const mend = await tab.runOnLoad(lack)
+    await tab.visit()
     await sleep(300)
-    assert.deepEqual(await evaluate(command, notices), [], `${lack}`)
-    for (const _ of [1, 2]) await flip(command, "Zorp")
-    await until(command, `${notices}.length`)
-    assert.deepEqual(await evaluate(command, notices), [cantPlay], `${lack}`)
-    await command("Page.removeScriptToEvaluateOnNewDocument", script)
+    await assertNotices(tab, [], `${lack}`)
+    await tab.mouseClick("Flip Zorp", "Flip Zorp")
+    await assertNotices(tab, [cantPlay], `${lack}`)
+    await mend()
   }
-})
+}
+
+await withMicrophone(soundComesBackWithTheConnection)
+await withMicrophone(slowHostLosesNoCall)
+for (const outage in outages) await withMicrophone(tab => eachPressTriesAgainWithOneNoticeAtMost(tab, outage))
+await withMicrophone(browserWithNoSoundIsBlamedOnlyAfterAPress)

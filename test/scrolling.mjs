@@ -2,11 +2,13 @@
 // Scrolls a phone's page from every control that's on it, and checks that nothing else happens. It
 // also touches the page while it's moving, which a page test can't.
 import assert from "node:assert/strict"
-import { evaluate, press, until, withTab } from "./support/chromium.mjs"
+import { withTab } from "./support/tab.mjs"
 
-const controls = "document.querySelectorAll('main :is(button, input):not(.toast *)')"
+const controls = "main :is(button, input):not(.toast *)"
+const reed = "[aria-label=Reed]"
+const reedsValue = `document.querySelector("${reed}").value`
 
-// These two run in the page. The first gives all that a touch could change.
+// These three run in the page. The first gives all that a touch could change.
 function settings() {
   const all = selector => [...document.querySelectorAll(selector)]
   return {
@@ -18,13 +20,21 @@ function settings() {
 }
 
 // A point near the control's left end, once it's in view and the page is still.
-async function reach(control) {
+async function reach(selector, at = 0) {
+  const control = document.querySelectorAll(selector)[at]
   control.scrollIntoView({ block: "center", behavior: "instant" })
-  for (const _ of [1, 2]) await new Promise(requestAnimationFrame)
+  await waitUntilDrawn()
   const box = control.getBoundingClientRect()
   const [x, y] = [box.x + 0.2 * box.width, box.y + box.height / 2]
   if (!control.contains(document.elementFromPoint(x, y))) return undefined
   return { x, y, top: scrollY, name: control.ariaLabel ?? (control.id || control.textContent) }
+}
+
+// The same, in the part of a pinched page that's on the screen.
+function reachOnPinchedPage(selector) {
+  const box = document.querySelector(selector).getBoundingClientRect()
+  const { offsetLeft, offsetTop, pageTop } = visualViewport
+  return { x: Math.max(box.x - offsetLeft, 0) + 20, y: box.y + 12 - offsetTop, top: pageTop }
 }
 
 // Each is a finger's path, in pixels to the right and up or down.
@@ -35,77 +45,77 @@ const swipes = {
   "bent sideways": [[0, 20], [0, 60], [120, 60]],
 }
 
-function scrollAbout(width, height) {
-  return withTab(process.env.SITE, async (command, address) => {
-    // The touches keep their own time, so that their speed doesn't depend on the machine's.
-    let timestamp = 0
-    function touch(type, touchPoints, seconds = 0.01) {
-      timestamp = type === "touchStart" ? Math.max(timestamp, Date.now() / 1000) : timestamp + seconds
-      return command("Input.dispatchTouchEvent", { type, touchPoints, timestamp })
+async function swipesFromEveryControlOnlyScroll(tab) {
+  const untouched = await tab.run(settings)
+  const count = (await tab.texts(controls)).length
+  assert(count > 30)
+  for (let at = 0; at < count; at++) {
+    for (const [shape, path] of Object.entries(swipes)) {
+      const { x, y, top, name } = await tab.run(reach, controls, at)
+      const way = top > 0 ? 1 : -1
+      await tab.touch("touchStart", [{ x, y }])
+      for (const [right, far] of path) await tab.touch("touchMove", [{ x: x + right, y: y + way * far }])
+      await tab.until(`scrollY !== ${top}`)
+      await tab.touch("touchEnd", [], 0.1)
+      assert.deepEqual(await tab.run(settings), untouched, `a swipe from ${name} that's ${shape} changed something`)
     }
+  }
+}
 
-    await command("Emulation.setDeviceMetricsOverride", { width, height, deviceScaleFactor: 1, mobile: true })
-    await command("Emulation.setTouchEmulationEnabled", { enabled: true })
-    await command("Page.navigate", { url: address })
-    for (const label of ["Record", "Tidy up", "Stop", "Save"]) await press(command, label)
-    await until(command, "document.querySelectorAll('.tunes li, .barn li').length === 2")
-    await press(command, "Record")
-    const untouched = await evaluate(command, `(${settings})()`)
-    const check = async what => assert.deepEqual(await evaluate(command, `(${settings})()`), untouched, what)
+async function secondFingerInMidScrollSetsNothing(tab) {
+  const untouched = await tab.run(settings)
+  const { x, y, top } = await tab.run(reach, reed)
+  const first = { id: 1, x: x + 150, y: y + 100 }
+  await tab.touch("touchStart", [{ ...first, y: y + 40 }])
+  for (const down of [70, 100]) await tab.touch("touchMove", [{ ...first, y: y + down }])
+  await tab.until(`scrollY !== ${top}`)
+  const second = { id: 2, x, y: (await tab.boxOf({ css: reed })).y + 12 }
+  await tab.touch("touchStart", [first, second])
+  await tab.touch("touchEnd", [second])
+  await tab.touch("touchEnd", [], 0.1)
+  assert.deepEqual(await tab.run(settings), untouched, "a finger that landed in the middle of a scroll changed something")
+}
 
-    const count = await evaluate(command, `${controls}.length`)
-    assert(count > 30)
-    for (let at = 0; at < count; at++) {
-      for (const [shape, path] of Object.entries(swipes)) {
-        const { x, y, top, name } = await evaluate(command, `(${reach})(${controls}[${at}])`)
-        const way = top > 0 ? 1 : -1
-        await touch("touchStart", [{ x, y }])
-        for (const [right, far] of path) await touch("touchMove", [{ x: x + right, y: y + way * far }])
-        await until(command, `scrollY !== ${top}`)
-        await touch("touchEnd", [], 0.1)
-        await check(`a swipe from ${name} that's ${shape} changed something`)
-      }
-    }
+// A browser gives a slider the touches that just miss it, and those aren't taken for scrolls.
+async function nearMissStillWorksASlider(tab) {
+  const knob = await tab.run(reach, reed)
+  const miss = { x: knob.x, y: knob.y + 17, radiusX: 10, radiusY: 10 }
+  await tab.touch("touchStart", [miss])
+  await tab.touch("touchEnd", [])
+  await tab.until(`${reedsValue} < 12`)
+  await tab.touch("touchStart", [miss])
+  for (const right of [20, 230]) await tab.touch("touchMove", [{ ...miss, x: miss.x + right }])
+  await tab.until(`${reedsValue} > 35`)
+  await tab.touch("touchEnd", [], 0.1)
+}
 
-    // A second finger comes and goes on a slider, while the first is scrolling.
-    const reed = "document.querySelector('[aria-label=Reed]')"
-    const { x, y, top } = await evaluate(command, `(${reach})(${reed})`)
-    const first = { id: 1, x: x + 150, y: y + 100 }
-    await touch("touchStart", [{ ...first, y: y + 40 }])
-    for (const down of [70, 100]) await touch("touchMove", [{ ...first, y: y + down }])
-    await until(command, `scrollY !== ${top}`)
-    const second = { id: 2, x, y: await evaluate(command, `${reed}.getBoundingClientRect().y + 12`) }
-    await touch("touchStart", [first, second])
-    await touch("touchEnd", [second])
-    await touch("touchEnd", [], 0.1)
-    await check("a finger that landed in the middle of a scroll changed something")
+// There, a scroll can be shorter than a tap's wobble. This leaves the page pinched.
+async function shortScrollOnAPinchedPageIsNoTap(tab) {
+  await tab.evaluate("document.documentElement.style.scrollPadding = '0'")
+  await tab.command("Emulation.setPageScaleFactor", { pageScaleFactor: 4 })
+  await tab.run(reach, reed)
+  const { x, y, top } = await tab.run(reachOnPinchedPage, reed)
+  const before = await tab.evaluate(reedsValue)
+  await tab.touch("touchStart", [{ x, y }])
+  for (const down of [4.5, 5, 6]) await tab.touch("touchMove", [{ x, y: y + down }])
+  await tab.until(`visualViewport.pageTop !== ${top}`)
+  await tab.touch("touchEnd", [], 0.1)
+  assert.equal(await tab.evaluate(reedsValue), before)
+}
 
-    // A browser gives a slider the touches that just miss it, and those aren't taken for scrolls.
-    const knob = await evaluate(command, `(${reach})(${reed})`)
-    const miss = { x: knob.x, y: knob.y + 17, radiusX: 10, radiusY: 10 }
-    await touch("touchStart", [miss])
-    await touch("touchEnd", [])
-    await until(command, `${reed}.value < 12`)
-    await touch("touchStart", [miss])
-    for (const right of [20, 230]) await touch("touchMove", [{ ...miss, x: miss.x + right }])
-    await until(command, `${reed}.value > 35`)
-    await touch("touchEnd", [], 0.1)
-
-    // On a page that's been pinched larger, a scroll can be shorter than a tap's wobble.
-    await evaluate(command, "document.documentElement.style.scrollPadding = '0'")
-    await command("Emulation.setPageScaleFactor", { pageScaleFactor: 4 })
-    await evaluate(command, `(${reach})(${reed})`)
-    const seen = `{
-      const box = ${reed}.getBoundingClientRect(), { offsetLeft, offsetTop, pageTop } = visualViewport
-      ;({ x: Math.max(box.x - offsetLeft, 0) + 20, y: box.y + 12 - offsetTop, pageTop, value: ${reed}.value })
-    }`
-    const before = await evaluate(command, seen)
-    await touch("touchStart", [{ x: before.x, y: before.y }])
-    for (const down of [4.5, 5, 6]) await touch("touchMove", [{ x: before.x, y: before.y + down }])
-    await until(command, `visualViewport.pageTop !== ${before.pageTop}`)
-    await touch("touchEnd", [], 0.1)
-    assert.equal(await evaluate(command, `${reed}.value`), before.value)
+// The page has a tune and a saved can, and is waiting for a move to record.
+function checkOnPhone(width, height) {
+  return withTab(async tab => {
+    await tab.becomePhone(width, height)
+    await tab.visit()
+    await tab.activate("Record", "Tidy up", "Stop", "Save")
+    await tab.until("document.querySelectorAll('.tunes li, .barn li').length === 2")
+    await tab.activate("Record")
+    await swipesFromEveryControlOnlyScroll(tab)
+    await secondFingerInMidScrollSetsNothing(tab)
+    await nearMissStillWorksASlider(tab)
+    await shortScrollOnAPinchedPageIsNoTap(tab)
   })
 }
 
-await Promise.all([scrollAbout(390, 844), scrollAbout(844, 390)])
+await Promise.all([checkOnPhone(390, 844), checkOnPhone(844, 390)])

@@ -5,7 +5,6 @@ import { mkdtemp, readFile, rm } from "node:fs/promises"
 import { createServer } from "node:http"
 import { tmpdir } from "node:os"
 import { extname, join } from "node:path"
-import { setTimeout as sleep } from "node:timers/promises"
 
 const types = { ".html": "text/html", ".js": "text/javascript", ".css": "text/css" }
 
@@ -39,36 +38,10 @@ function connect(browser) {
   })
 }
 
-export async function evaluate(command, expression) {
-  const answer = await command("Runtime.evaluate", { expression, awaitPromise: true, returnByValue: true })
-  return answer.result.value
-}
-
-// Waits for an expression to be truthy in the page, and returns its value.
-export async function until(command, expression) {
-  const deadline = Date.now() + 40_000
-  while (Date.now() < deadline) {
-    const value = await evaluate(command, expression)
-    if (value) return value
-    await sleep(30)
-  }
-  throw new Error(`Never true: ${expression}`)
-}
-
-// Clicks the button that has this label as soon as there's one, wherever it is on the page.
-export function press(command, label) {
-  return until(command, `{
-    const button = [...document.querySelectorAll("button:enabled")]
-      .find(it => (it.ariaLabel ?? it.textContent) === ${JSON.stringify(label)})
-    button?.click()
-    !!button
-  }`)
-}
-
 // Calls `steps` with a function that commands a blank tab, with the site's address, and with its
 // host. If the host is given an `interfere`, that sees each request first, and returns whether it
 // has dealt with it.
-export async function withTab(folder, steps) {
+export async function withChromium(folder, steps) {
   const host = {}
   const server = await serve(folder, host)
   const profile = await mkdtemp(join(tmpdir(), "moo-cans-"))

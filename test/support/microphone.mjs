@@ -1,3 +1,34 @@
+// Hears what the page really sends to the speakers. A script first runs `addMicrophone` on load.
+import assert from "node:assert/strict"
+
+// These are for `tab.until`. The first goes by what's drawn, and the second by what's heard.
+export const isCalling = "!!document.querySelector('.sounding')"
+export const isHeard = "loudest() > 0.05"
+export const isSilent = `!${isCalling} && loudest() === 0`
+
+// Returns what was heard during `steps`: its pitches, each side's peak, and its `overhang`, which is
+// for how many seconds it went on after the last call that was drawn.
+export async function listen(tab, steps) {
+  await tab.evaluate("window.stopListening = startListening()")
+  await steps()
+  return tab.evaluate("stopListening()")
+}
+
+// Flips a can, and listens until its call has ended in exact silence.
+export function listenToFlip(tab, name) {
+  return listen(tab, async () => {
+    await tab.mouseClick(`Flip ${name}`)
+    await tab.until(isCalling)
+    await tab.until(isSilent)
+  })
+}
+
+// A call holds its top pitch for about half its length.
+export function assertTopPitch({ pitches }, hertz, name) {
+  const top = pitches.toSorted((a, b) => a - b)[Math.floor(0.7 * pitches.length)]
+  assert(Math.abs(top / hertz - 1) < 0.03, `${name} should reach ${hertz} Hz, and played ${top}`)
+}
+
 // This runs in the page, and taps whatever is connected to the speakers. Its times are in seconds
 // on the audio's own clock.
 export function addMicrophone() {
@@ -54,8 +85,8 @@ export function addMicrophone() {
     return 1 < delay && delay < span ? context.sampleRate / delay : NaN
   }
 
-  // Starts to record a call. The function that it returns ends that, and says what was heard.
-  window.record = () => {
+  // The function that this returns stops listening, and says what was heard.
+  window.startListening = () => {
     const clips = [], peaks = [0, 0]
     let lastHeard, lastSeen
     const timer = setInterval(() => {

@@ -1,6 +1,6 @@
 // All that the scripts do to a tab. A `target` is a control's whole label, or else `{ css: selector }`.
 import { setTimeout as sleep } from "node:timers/promises"
-import { withTab as withChromium } from "./chromium.mjs"
+import { withChromium } from "./chromium.mjs"
 import { globals } from "./in_page.mjs"
 
 // Calls `steps` with a blank tab, in a browser that has never seen the page.
@@ -94,6 +94,22 @@ class Tab {
   // Clicks each control with no pointer, as soon as it's there and enabled.
   async activate(...targets) {
     for (const target of targets) await this.until(`activate(${JSON.stringify(target)}), true`)
+  }
+
+  // Puts the mouse down on the middle of a control, and returns a function that lets go.
+  async mouseDown(target) {
+    await this.until(`elementOf(${JSON.stringify(target)}).scrollIntoView({ block: "nearest" }), true`)
+    const at = { ...middleOf(await this.boxOf(target)), button: "left", clickCount: 1 }
+    await this.command("Input.dispatchMouseEvent", { type: "mousePressed", ...at })
+    return () => this.command("Input.dispatchMouseEvent", { type: "mouseReleased", ...at })
+  }
+
+  // Unlike `activate`, this counts as a person's press, so the browser allows sound after it.
+  async mouseClick(...targets) {
+    for (const target of targets) {
+      const letGo = await this.mouseDown(target)
+      await letGo()
+    }
   }
 
   // The touches keep their own time, so that their speed doesn't depend on the machine's.
