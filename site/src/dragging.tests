@@ -1,5 +1,5 @@
-import test_tabs { BrowserTab, css, open_tab, wait }
-import ./helpers { NoAudio }
+import test_tabs { BrowserTab, css, wait }
+import ./helpers { NoAudio, desktop, open_on }
 import ./state/speaker
 
 with test_tabs, speaker.AudioDevice = NoAudio {}
@@ -18,16 +18,9 @@ fn point(tab: BrowserTab, x: F64, y: F64) {
 
 fn dollys_angle(tab: BrowserTab) -> Text? { tab.attribute(css("#spot-2 .turning"), "transform") }
 
-fn open_stage() -> BrowserTab {
-  tab = open_tab("/")
-  tab.resize(1280, 800)
-  tab.set_frame_rate(10)
-  tab
-}
-
 test "dragging tips a can without flipping it, and the next tap flips it" {
   set_time_limit(2m)
-  tab = open_stage()
+  tab = open_on(desktop)
   point(tab, 0.0, -140.0)
   tab.pointer_down()
   point(tab, 50.0, -140.0)
@@ -43,7 +36,7 @@ test "dragging tips a can without flipping it, and the next tap flips it" {
 
 test "a tap that wobbles a little still flips" {
   set_time_limit(2m)
-  tab = open_stage()
+  tab = open_on(desktop)
   point(tab, 0.0, -140.0)
   tab.pointer_down()
   point(tab, 3.0, -138.0)
@@ -54,7 +47,7 @@ test "a tap that wobbles a little still flips" {
 
 test "two fingers tip two cans, and a canceled touch lets go of both" {
   set_time_limit(2m)
-  tab = open_stage()
+  tab = open_on(desktop)
   (stage, pixel) = (css(".stage"), units_per_pixel(tab))
   tab.finger_down(stage, -250.0, -140.0)
   tab.finger_down(stage, 0.0, -140.0, finger: 2)
@@ -72,7 +65,7 @@ test "two fingers tip two cans, and a canceled touch lets go of both" {
 
 test "dragging the woodwork turns the shelf with the pointer" {
   set_time_limit(2m)
-  tab = open_stage()
+  tab = open_on(desktop)
   point(tab, -120.0, 0.0)
   tab.pointer_down()
   point(tab, -120.0, -120.0)
@@ -84,7 +77,7 @@ test "dragging the woodwork turns the shelf with the pointer" {
 
 test "leaving the tab in the middle of a drag lets go" {
   set_time_limit(2m)
-  tab = open_stage()
+  tab = open_on(desktop)
   point(tab, 0.0, -140.0)
   tab.pointer_down()
   point(tab, 50.0, -140.0)
@@ -98,7 +91,7 @@ test "leaving the tab in the middle of a drag lets go" {
 
 test "two cans that are tapped together both flip" {
   set_time_limit(2m)
-  tab = open_stage()
+  tab = open_on(desktop)
   tab.finger_down(css(".stage"), -250.0, -140.0)
   tab.finger_down(css(".stage"), 0.0, -140.0, finger: 2)
   tab.finger_up()
@@ -124,7 +117,7 @@ fn put_down(tab: BrowserTab, other: OtherFinger) {
 
 test "a tap flips its can just once, whatever another finger is doing" {
   set_time_limit(3m)
-  tab = open_stage()
+  tab = open_on(desktop)
   var flips = 0
   for other in OtherFinger.all {
     for is_other_first in [true, false] {
@@ -142,7 +135,7 @@ test "a tap flips its can just once, whatever another finger is doing" {
 
 test "a touch that's canceled, or a press that's left behind, flips nothing" {
   set_time_limit(2m)
-  tab = open_stage()
+  tab = open_on(desktop)
   tab.finger_down(css(".stage"), 0.0, -140.0)
   tab.cancel_touch()
   point(tab, 0.0, -140.0)
@@ -156,7 +149,7 @@ test "a touch that's canceled, or a press that's left behind, flips nothing" {
 
 test "a click with no press, as from a screen reader, flips a can even after a drag" {
   set_time_limit(2m)
-  tab = open_stage()
+  tab = open_on(desktop)
   tab.finger_down(css(".stage"), 250.0, -140.0)
   tab.finger_move(css(".stage"), 300.0, -140.0)
   tab.finger_up()
@@ -168,7 +161,7 @@ test "a click with no press, as from a screen reader, flips a can even after a d
 
 test "two hands that turn the woodwork together don't turn it twice as far" {
   set_time_limit(2m)
-  tab = open_stage()
+  tab = open_on(desktop)
   tab.finger_down(css(".stage"), -390.0, 0.0)
   tab.finger_down(css(".stage"), 390.0, 0.0, finger: 2)
   tab.finger_move(css(".stage"), -260.0, -260.0)
@@ -179,7 +172,7 @@ test "two hands that turn the woodwork together don't turn it twice as far" {
 test "the shelf turns as far as the fingers on it do, however many there are" {
   set_time_limit(2m)
   (count, degrees) = (each(1..=3), each(30, -60))
-  (tab, stage) = (open_stage(), css(".stage"))
+  (tab, stage) = (open_on(desktop), css(".stage"))
 
   // A finger that holds a can has no say in the tilt.
   tab.finger_down(stage, 0.0, -140.0, finger: 4)
@@ -195,7 +188,7 @@ test "the shelf turns as far as the fingers on it do, however many there are" {
 
 test "a can stays with the first finger on it, when a second comes and goes" {
   set_time_limit(2m)
-  tab = open_stage()
+  tab = open_on(desktop)
   (stage, pixel) = (css(".stage"), units_per_pixel(tab))
   tab.finger_down(stage, 0.0, -140.0)
   tab.finger_move(stage, 20.0 * pixel, -140.0)

@@ -1,5 +1,5 @@
 import browser
-import test_tabs { BrowserTab, css, wait }
+import test_tabs { BrowserTab, css, open_blank_tab, wait }
 import ./state/speaker { AudioDevice }
 import ./views/portraits { Viewport }
 
@@ -15,6 +15,29 @@ pub data NoViewport {}
 
 pub NoViewport is Viewport {
   fn can_be_watched(self) -> Bool { false }
+}
+
+pub data Screen { width: Int, height: Int, is_phone: Bool = false }
+
+pub const desktop = Screen { width: 1280, height: 800 }
+pub const upright_phone = Screen { width: 390, height: 844, is_phone: true }
+pub const sideways_phone = Screen { width: 844, height: 390, is_phone: true }
+
+pub fn open_on(screen: Screen, frame_rate: Int = 10) -> BrowserTab {
+  tab = open_blank_tab()
+  if screen.is_phone { tab.add_touch_screen() }
+  tab.resize(screen.width, screen.height)
+  tab.visit("/")
+  tab.set_frame_rate(frame_rate)
+  tab
+}
+
+// The first press brings a notice that there's no sound, which could be in the way of the next.
+pub fn open_with_notice_gone(screen: Screen) -> BrowserTab {
+  tab = open_on(screen)
+  tab.press("x")
+  tab.click("Dismiss")
+  tab
 }
 
 pub fn name_field(row: Int) -> Text { css(".tunes li:nth-child({row}) input") }

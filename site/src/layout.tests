@@ -1,5 +1,8 @@
-import test_tabs { BoundingBox, css, open_blank_tab, open_tab, wait }
-import ./helpers { NoAudio, record_a_tap, titles }
+import test_tabs { BoundingBox, css, open_tab, wait }
+import ./helpers {
+  NoAudio, Screen, desktop, open_on, open_with_notice_gone, record_a_tap, sideways_phone, titles,
+  upright_phone,
+}
 import ./state/speaker
 
 with test_tabs, speaker.AudioDevice = NoAudio {}
@@ -11,21 +14,17 @@ fn overlap(one: BoundingBox, other: BoundingBox) -> Bool {
     and other.y < one.y + one.height
 }
 
-fn is_inside(box: BoundingBox, width: Int, height: Int) -> Bool {
+fn is_inside(box: BoundingBox, screen: Screen) -> Bool {
   0.0 <= box.x
-    and box.x + box.width <= F64(width)
+    and box.x + box.width <= F64(screen.width)
     and 0.0 <= box.y
-    and box.y + box.height <= F64(height)
+    and box.y + box.height <= F64(screen.height)
 }
 
 test "the shelf, its buttons, Record, Stop and Play are in view together, and notices keep clear" {
   set_time_limit(3m)
-  (width, height, is_phone) = each((1280, 800, false), (390, 844, true), (844, 390, true))
-  tab = open_blank_tab()
-  if is_phone { tab.add_touch_screen() }
-  tab.resize(width, height)
-  tab.visit("/")
-  tab.set_frame_rate(2)
+  screen = each(desktop, upright_phone, sideways_phone)
+  tab = open_on(screen, frame_rate: 2)
 
   // Each of these leaves a notice that stays up.
   tab.set_storage_full(true)
@@ -34,7 +33,7 @@ test "the shelf, its buttons, Record, Stop and Play are in view together, and no
   boxes = tab.bounding_boxes(css(".frame, .shelf-controls :is(button, input), .transport button"))
   expect boxes.size == 10
   for at, box in boxes {
-    expect is_inside(box, width, height)
+    expect is_inside(box, screen)
     expect not boxes[..at].any(other => overlap(box, other))
   }
 
@@ -45,12 +44,8 @@ test "the shelf, its buttons, Record, Stop and Play are in view together, and no
 
 test "Pause and the bar are in view with the shelf, and the bar is as tall as a thumb" {
   set_time_limit(3m)
-  (width, height, is_phone) = each((1280, 800, false), (390, 844, true), (844, 390, true))
-  tab = open_blank_tab()
-  if is_phone { tab.add_touch_screen() }
-  tab.resize(width, height)
-  tab.visit("/")
-  tab.set_frame_rate(2)
+  screen = each(desktop, upright_phone, sideways_phone)
+  tab = open_on(screen, frame_rate: 2)
   tab.set_storage_full(true)
   for _ in 0..3 { record_a_tap(tab) }
   buttons = tab.bounding_boxes(css(".transport button"))
@@ -59,7 +54,7 @@ test "Pause and the bar are in view with the shelf, and the bar is as tall as a 
   boxes = tab.bounding_boxes(css(".frame, .transport button, #time-bar"))
   expect boxes.size == 6
   for at, box in boxes {
-    expect is_inside(box, width, height)
+    expect is_inside(box, screen)
     expect not boxes[..at].any(other => overlap(box, other))
   }
 
@@ -86,16 +81,10 @@ test "the chart's label is clear of the curve, even the tallest" {
 test "zoomed far in, the shelf is in view and can be played, and so can Record, Stop and Save" {
   set_time_limit(3m)
   (width, height) = each((320, 256), (320, 200), (427, 267))
-  tab = open_blank_tab()
-  tab.resize(width, height)
-  tab.visit("/")
-  tab.set_frame_rate(10)
+  screen = Screen { width, height }
+  tab = open_with_notice_gone(screen)
   shelf = tab.bounding_box(css(".frame"))
-  expect shelf.width >= 200.0 and is_inside(shelf, width, height)
-
-  // The notice that there's no sound would be in the way.
-  tab.press("x")
-  tab.click("Dismiss")
+  expect shelf.width >= 200.0 and is_inside(shelf, screen)
   tab.click("Record")
   tab.click("Flip Zorp")
   wait(2s)

@@ -1,5 +1,7 @@
 import test_tabs { BrowserTab, css, open_tab, wait }
-import ./helpers { NoAudio, NoViewport, complaints, name_field, readout, record_a_tap, record_duet, titles }
+import ./helpers {
+  NoAudio, NoViewport, complaints, name_field, readout, record_a_tap, record_duet, titles,
+}
 import ./state/speaker
 import ./views/portraits
 

@@ -1,24 +1,13 @@
 // A finger on a slider either scrolls the page or works the slider.
-import test_tabs { BrowserTab, css, open_blank_tab, wait }
-import ./helpers { NoAudio, readout, titles }
+import test_tabs { BrowserTab, css, wait }
+import ./helpers {
+  NoAudio, Screen, open_with_notice_gone, readout, sideways_phone, titles, upright_phone,
+}
 import ./state/speaker
 
 with test_tabs, speaker.AudioDevice = NoAudio {}
 
 const buttercups_parts: List<Text> = ["120 g", "10%", "32 mm"]
-
-fn open_phone(width: Int = 390, height: Int = 844) -> BrowserTab {
-  tab = open_blank_tab()
-  tab.add_touch_screen()
-  tab.resize(width, height)
-  tab.visit("/")
-  tab.set_frame_rate(10)
-
-  // The notice that there's no sound would be in a finger's way.
-  tab.press("x")
-  tab.click("Dismiss")
-  tab
-}
 
 fn parts(tab: BrowserTab) -> List<Text> { tab.texts(css(".reading")) }
 
@@ -44,8 +33,7 @@ fn swipe_up_from_each_slider(tab: BrowserTab) {
 
 test "a swipe up from a slider scrolls the page, and changes no part and no tilt" {
   set_time_limit(2m)
-  (width, height) = each((390, 844), (844, 390))
-  tab = open_phone(width, height)
+  tab = open_with_notice_gone(each(upright_phone, sideways_phone))
   swipe_up_from_each_slider(tab)
   expect parts(tab) == buttercups_parts and tab.texts(css(".tilt .number")) == ["0°"]
   expect ["Weight", "Leak", "Reed", "Tilt"].map(it => tab.value(it)) == ["120", "10", "32", "0"]
@@ -56,7 +44,7 @@ test "a swipe up from a slider scrolls the page, and changes no part and no tilt
 
 test "scrolling records nothing, and a sideways drag and a tap still set a slider" {
   set_time_limit(2m)
-  tab = open_phone()
+  tab = open_with_notice_gone(upright_phone)
   tab.click("Record")
   swipe_up_from_each_slider(tab)
   tab.click("Stop")
@@ -73,7 +61,7 @@ test "scrolling records nothing, and a sideways drag and a tap still set a slide
 
 test "a finger works a slider if it sets off more sideways than up or down, and otherwise scrolls" {
   set_time_limit(3m)
-  tab = open_phone()
+  tab = open_with_notice_gone(upright_phone)
   tab.scroll_by(css("main"), 0.0, 200.0)
   for (right, down) in [(-80, -60), (-80, 60), (80, -60), (-60, -80), (60, -80), (60, 80)] {
     is_sideways = right.abs() > down.abs()
@@ -86,7 +74,7 @@ test "a finger works a slider if it sets off more sideways than up or down, and 
 
 test "a slide that turns upward goes on sliding, and the page stays put" {
   set_time_limit(2m)
-  tab = open_phone()
+  tab = open_with_notice_gone(upright_phone)
   tab.finger_down("Reed", 200.0, 12.0)
   box = tab.bounding_box("Reed")
   tab.finger_move("Reed", 170.0, 12.0)
@@ -97,7 +85,7 @@ test "a slide that turns upward goes on sliding, and the page stays put" {
 
 test "a finger that rests on a slider, or is interrupted there, doesn't move its knob" {
   set_time_limit(2m)
-  tab = open_phone()
+  tab = open_with_notice_gone(upright_phone)
   tab.finger_down("Reed", 20.0, 12.0)
   wait(300ms)
   expect tab.value("Reed") == "32"
@@ -109,7 +97,7 @@ test "a finger that rests on a slider, or is interrupted there, doesn't move its
 
 test "each tap sets a slider just as a click there does, in a step of its own" {
   set_time_limit(3m)
-  tab = open_phone()
+  tab = open_with_notice_gone(upright_phone)
   slider = each("Weight", "Leak", "Reed", "Tilt")
   places = [3.0, 40.0, 101.0, 200.0, tab.bounding_box(slider).width.floor() - 3.0]
   var tapped = List<Text>()
@@ -136,7 +124,7 @@ test "a slide is one step of Undo, whenever and however another can is played me
   set_time_limit(3m)
 
   // On a shorter screen, the test itself would scroll the slider away to reach the shelf.
-  (tab, stage) = (open_phone(height: 1200), css(".stage"))
+  (tab, stage) = (open_with_notice_gone(Screen { ..upright_phone, height: 1200 }), css(".stage"))
   for how in ["held from before", "tapped", "tipped"] {
     tab.tap("Work on Buttercup")
     if how == "held from before" { tab.finger_down(stage, 0.0, -140.0, finger: 2) }
@@ -156,7 +144,7 @@ test "a slide is one step of Undo, whenever and however another can is played me
 
 test "the rest of a slide can be undone after an Undo in the middle of it" {
   set_time_limit(2m)
-  tab = open_phone()
+  tab = open_with_notice_gone(upright_phone)
   tab.finger_down("Reed", 250.0, 12.0)
   tab.finger_move("Reed", 150.0, 12.0)
   tab.press_in("Undo", "enter")
@@ -169,8 +157,8 @@ test "the rest of a slide can be undone after an Undo in the middle of it" {
 
 test "turning the wheel while the mouse rests on the shelf tilts nothing, and records nothing" {
   set_time_limit(2m)
-  (width, height) = each((427, 267), (390, 844))
-  (tab, stage) = (open_phone(width, height), css(".stage"))
+  screen = each(Screen { width: 427, height: 267, is_phone: true }, upright_phone)
+  (tab, stage) = (open_with_notice_gone(screen), css(".stage"))
   tab.click("Record")
   tab.point_at(stage, -390.0, 0.0)
   tab.pointer_down()

@@ -1,7 +1,8 @@
 // The bar, as a slider.
-import test_tabs { BrowserTab, css, open_blank_tab, open_tab, wait }
+import test_tabs { BrowserTab, css, open_tab, wait }
 import ./helpers {
-  NoAudio, NoViewport, dolly_flips_in, is_upright_and_silent, link_to, readout, record_late_lamb,
+  NoAudio, NoViewport, Screen, desktop, dolly_flips_in, is_upright_and_silent, link_to, open_on,
+  readout, record_late_lamb, upright_phone,
 }
 import ./state/speaker
 import ./views/portraits
@@ -11,17 +12,8 @@ with test_tabs, speaker.AudioDevice = NoAudio {}, portraits.Viewport = NoViewpor
 const bar = "Progress"
 
 // Only the frames that are looked at need to be drawn quickly.
-fn one_second_in(is_phone: Bool = false) -> BrowserTab {
-  tab = open_blank_tab()
-  if is_phone {
-    tab.add_touch_screen()
-    tab.resize(390, 844)
-  } else {
-    tab.resize(1280, 800)
-  }
-
-  tab.visit("/")
-  tab.set_frame_rate(25)
+fn one_second_in(screen: Screen = desktop) -> BrowserTab {
+  tab = open_on(screen, frame_rate: 25)
   record_late_lamb(tab)
   tab.click("Play")
   wait(1s)
@@ -145,7 +137,7 @@ test "a tune that's dragged past its end waits there, and stays paused if it was
 
 test "a finger can stray off the bar, which is held until the last finger leaves it" {
   set_time_limit(3m)
-  tab = one_second_in(is_phone: true)
+  tab = one_second_in(screen: upright_phone)
   tab.finger_down(bar, along(tab, 3.0), 2.0)
   expect time(tab) == "3.0"
   tab.finger_move(bar, along(tab, 3.0), 80.0)
