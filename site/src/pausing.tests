@@ -1,7 +1,7 @@
 // The button beside Stop.
 import test_tabs { css, open_tab, wait }
 import ./helpers {
-  NoAudio, NoViewport, dolly_flips_in, is_upright_and_silent, link_to, readout, record_a_tap,
+  NoAudio, NoViewport, dolly_flips_in, is_upright_and_silent, copy_tune_link, readout, record_a_tap,
   record_late_lamb, titles,
 }
 import ./state/speaker
@@ -94,7 +94,7 @@ test "Stop ends a paused tune, and the next one isn't paused" {
 test "a link's offer stays aside while its tune is paused" {
   tab = open_tab("/")
   record_late_lamb(tab)
-  friend = open_tab(link_to(tab, "Tune 1"), browser: "friend")
+  friend = open_tab(copy_tune_link(tab, "Tune 1"), browser: "friend")
   friend.click("Play it")
   wait(1s)
   friend.click("Pause")

@@ -2,48 +2,29 @@
 import random
 import sim { always }
 import test_tabs { BrowserTab, css, open_tab, wait }
-import ./helpers { NoAudio, NoViewport, record_a_tap }
+import ./helpers {
+  NoAudio, NoViewport, TestCan, buttercup, in_barn, link_to_can, on_bench, record_a_tap,
+}
 import ./state/speaker
 import ./views/portraits
 
 with test_tabs, speaker.AudioDevice = NoAudio {}, portraits.Viewport = NoViewport {}
 
-const buttercup = "Buttercup: 120 g, 10% leak, 32 mm reed, “oo”"
+const gift = TestCan { name: "Gift", weight: 60, leak: 30, reed: 9, opening: "oval, oh" }
 const buttercup_lost = "Buttercup couldn't be kept, but Undo brings it back until you reload."
-
-fn link_to(name: Str, weight: Int, leak: Int, reed: Int, opening: Str) -> Text {
-  parts = "\{\"weight\":{weight},\"leak\":{leak},\"reed\":{reed},\"opening\":\"{opening}\"}"
-  sent = "\{\"name\":\"{name}\",\"parts\":{parts}}"
-  "/?can={sent.percent_encode()}"
-}
-
-fn link_to_gift() -> Text { link_to("Gift", 60, 30, 9, "oval") }
-
-fn in_barn(tab: BrowserTab) -> List<Text> {
-  wait(100ms)
-  (names, parts) = (tab.texts(css(".stall b")), tab.texts(css(".stall small")))
-  List.filled_by(names.size, at => "{names[at]}: {parts[at]}")
-}
 
 test "a can that makes way for a present is in the barn after a reload" {
   tab = open_tab("/")
   tab.type("Weight", "77")
-  tab.visit(link_to_gift())
+  tab.visit(link_to_can(gift))
   expect tab.is_visible("Buttercup will go to the barn.")
   tab.click("No thanks")
   expect in_barn(tab).is_empty()
-  tab.visit(link_to_gift())
+  tab.visit(link_to_can(gift))
   tab.click("Let it in")
   tab.reload()
   expect tab.texts(css("#spot-1 .name-plate")) == ["Gift"]
   expect in_barn(tab) == ["Buttercup: 77 g, 10% leak, 32 mm reed, “oo”"]
-}
-
-fn on_bench(tab: BrowserTab) -> Text {
-  [weight, leak, reed] = tab.texts(css(".reading")) else panic("a can has three readings")
-  opening = tab.attribute(css(".openings :checked"), "aria-label") else panic("no opening")
-  vowel = opening.cut(' ').1 else panic("no vowel")
-  "{tab.value("Name")}: {weight}, {leak} leak, {reed} reed, “{vowel}”"
 }
 
 // What the toasts say about cans, which leaves out the one about there being no sound.
@@ -55,15 +36,15 @@ fn news(tab: BrowserTab) -> List<Text> {
 test "a surprise is let go, unless it has been changed or the page has been reloaded" {
   tab = open_tab("/")
   for _ in 0..5 { tab.click("Surprise me") }
-  expect in_barn(tab) == [buttercup] and news(tab) == ["Buttercup is in the barn."]
+  expect in_barn(tab) == [buttercup.as_listed()] and news(tab) == ["Buttercup is in the barn."]
   tab.type("Name", "Keeper")
   keeper = on_bench(tab)
   tab.click("Surprise me")
-  expect in_barn(tab) == [buttercup, keeper]
+  expect in_barn(tab) == [buttercup, keeper].map(it => it.as_listed())
   sixth = on_bench(tab)
   tab.reload()
   tab.click("Surprise me")
-  expect in_barn(tab).sorted() == [Text(buttercup), keeper, sixth].sorted()
+  expect in_barn(tab).sorted() == [buttercup, keeper, sixth].map(it => it.as_listed()).sorted()
 }
 
 test "a surprise that Undo has put back as it was made is still let go" {
@@ -72,7 +53,7 @@ test "a surprise that Undo has put back as it was made is still let go" {
   if each(true, false) { tab.click("Surprise me") } else { tab.type("Name", "Keeper") }
   tab.click("Undo")
   tab.click("Surprise me")
-  expect in_barn(tab) == [buttercup]
+  expect in_barn(tab) == [buttercup.as_listed()]
 }
 
 test "a surprise from another tab is kept like any other can" {
@@ -81,7 +62,7 @@ test "a surprise from another tab is kept like any other can" {
   wait(100ms)
   theirs = on_bench(tab)
   tab.click("Put Buttercup on the shelf")
-  expect theirs != buttercup and in_barn(tab).has(theirs)
+  expect theirs != buttercup and in_barn(tab).has(theirs.as_listed())
 }
 
 test "cans that trade places with the barn's are each kept once" {
@@ -104,13 +85,13 @@ test "Undo leaves the barn alone" {
   tab = open_tab("/")
   tab.click("Surprise me")
   tab.click("Undo")
-  expect on_bench(tab) == buttercup and in_barn(tab) == [buttercup]
+  expect on_bench(tab) == buttercup and in_barn(tab) == [buttercup.as_listed()]
   tab.click("Surprise me")
-  expect in_barn(tab) == [buttercup]
+  expect in_barn(tab) == [buttercup.as_listed()]
 }
 
 test "a can's exact twin sends nothing to the barn, and its offer doesn't say that it will" {
-  tab = open_tab(link_to("Buttercup", 120, 10, 32, "round"))
+  tab = open_tab(link_to_can(buttercup))
   expect tab.texts(css(".delivery p")) == ["Buttercup would like Buttercup’s place on your shelf."]
   tab.click("Let it in")
   expect in_barn(tab).is_empty() and news(tab).is_empty()
@@ -148,17 +129,16 @@ test "what's said of a replaced can doesn't go by an earlier save that failed" {
   expect news(tab).sorted()
     == ["Buttercup is in the barn.", "Dolly couldn't be kept. Try again", "Zorp is in the barn."]
   tab.reload()
-  expect in_barn(tab).has(buttercup) and tab.is_visible("Put Zorp on the shelf")
+  expect in_barn(tab).has(buttercup.as_listed()) and tab.is_visible("Put Zorp on the shelf")
 }
 
 test "a can that was saved under a random id gets no second copy" {
   tab = open_tab("/")
-  saved = `{"name":"Buttercup","parts":{"weight":120,"leak":10,"reed":32,"opening":"round"}}`
-  tab.store_file("barn/0b1d7c52-6f0e-4c1a-9d35-2a8e5f4b7c90", saved.bytes)
-  tab.visit(link_to_gift())
+  tab.store_file("barn/0b1d7c52-6f0e-4c1a-9d35-2a8e5f4b7c90", buttercup.as_json().bytes)
+  tab.visit(link_to_can(gift))
   tab.click("Let it in")
   tab.reload()
-  expect in_barn(tab) == [buttercup]
+  expect in_barn(tab) == [buttercup.as_listed()]
 }
 
 test "a replaced can with an odd name comes back exactly" {
@@ -258,7 +238,9 @@ test "one notice tells which of the cans that a tune's replaced couldn't be kept
 
 type Step = surprise | link | pick | choose | weigh | save | remove | undo | reload
 
-// `kept` and `surprises` follow the ticket's words, from nothing but what the workbench shows.
+// `kept` is a plain model of the barn, made from nothing but what the workbench shows. It gets each
+// can that's saved, and each that a different one replaces, unless that can is one of the
+// `surprises` made since the page was loaded.
 test "the barn holds each can that was saved or replaced, once, and no others" {
   set_time_limit(5m)
   var dice = random.new(each(0..4))
@@ -267,10 +249,10 @@ test "the barn holds each can that was saved or replaced, once, and no others" {
   var kept = Set<Text>(), surprises = Set<Text>()
   for _ in 0..40 {
     step = Step.all[dice.below(Step.all.size)]
-    if step is :link { tab.visit(link_to_gift()) }
+    if step is :link { tab.visit(link_to_can(gift)) }
     if step is :reload { tab.reload() }
     if step is :link | :reload { surprises.clear() }
-    (stalls, before) = (in_barn(tab), on_bench(tab))
+    (stalls, before) = (in_barn(tab), on_bench(tab).as_listed())
     expect stalls.sorted() == kept.keys().sorted()
     match step {
       :surprise => tab.click("Surprise me")
@@ -291,9 +273,9 @@ test "the barn holds each can that was saved or replaced, once, and no others" {
       else => {}
     }
 
-    is_replaced = step is :surprise | :link | :pick and on_bench(tab) != before
+    is_replaced = step is :surprise | :link | :pick and on_bench(tab).as_listed() != before
     if is_replaced and not surprises.has(before) { kept.add(before) }
-    if step is :surprise { surprises.add(on_bench(tab)) }
+    if step is :surprise { surprises.add(on_bench(tab).as_listed()) }
   }
 
   tab.reload()
@@ -329,6 +311,6 @@ test "whenever the browser refuses to store, each can that the barn lists is the
     witness.reload()
     stored = in_barn(witness)
     expect listed.filter(it => not stored.has(it)) == []
-    expect tab.is_visible("Saved") == listed.has(on_bench(tab))
+    expect tab.is_visible("Saved") == listed.has(on_bench(tab).as_listed())
   }
 }

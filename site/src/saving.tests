@@ -1,29 +1,18 @@
 import test_tabs { BrowserTab, css, open_tab, wait }
-import ./helpers { NoAudio, NoViewport, complaints }
+import ./helpers {
+  NoAudio, NoViewport, TestCan, build, buttercup, complaints, copy_can_link, in_barn, link_to_can,
+  mabel, on_bench,
+}
 import ./state/speaker
 import ./views/portraits
 
 with test_tabs, speaker.AudioDevice = NoAudio {}, portraits.Viewport = NoViewport {}
 
-fn build_mabel(tab: BrowserTab) {
-  tab.type("Name", "Mabel")
-  tab.type("Weight", "173")
-  tab.type("Leak", "61")
-  tab.type("Reed", "27")
-  tab.click("slit, ee")
-}
-
-fn has_mabel_on_bench(tab: BrowserTab) -> Bool {
-  tab.value("Name") == "Mabel"
-    and tab.texts(css(".reading")) == ["173 g", "61%", "27 mm"]
-    and tab.is_checked("slit, ee")
-}
-
 test "the shelf is as it was left after a reload" {
   tab = open_tab("/")
-  build_mabel(tab)
+  build(tab, mabel)
   tab.reload()
-  expect has_mabel_on_bench(tab)
+  expect on_bench(tab) == mabel
 }
 
 test "Undo takes back one edit at a time, on whichever can it was" {
@@ -32,10 +21,9 @@ test "Undo takes back one edit at a time, on whichever can it was" {
   tab.type("Leak", "70")
   tab.click("Work on Zorp")
   tab.click("Undo")
-  expect tab.value("Name") == "Buttercup"
-  expect tab.texts(css(".reading")) == ["50 g", "10%", "32 mm"]
+  expect on_bench(tab) == TestCan { ..buttercup, weight: 50 }
   tab.click("Undo")
-  expect tab.texts(css(".reading")) == ["120 g", "10%", "32 mm"] and tab.is_disabled("Undo")
+  expect on_bench(tab) == buttercup and tab.is_disabled("Undo")
 }
 
 test "two tabs that change different cans keep both changes" {
@@ -57,7 +45,7 @@ test "a damaged shelf gives way to the first herd" {
 
 test "a saved can comes back with exactly the same parts, whatever became of the original" {
   tab = open_tab("/")
-  build_mabel(tab)
+  build(tab, mabel)
   tab.click("Save")
   tab.type("Reed", "5")
   expect tab.is_visible("Save")
@@ -66,7 +54,7 @@ test "a saved can comes back with exactly the same parts, whatever became of the
   expect tab.texts(css(".stall small")) == ["173 g, 61% leak, 27 mm reed, “ee”"]
   tab.click("Work on Zorp")
   tab.click("Put Mabel on the shelf")
-  expect has_mabel_on_bench(tab) and tab.is_visible("Saved")
+  expect on_bench(tab) == mabel and tab.is_visible("Saved")
   expect tab.texts(css("#spot-3 .name-plate")) == ["Mabel"]
   tab.click("Undo")
   expect tab.value("Name") == "Zorp"
@@ -100,10 +88,9 @@ test "a can that's saved again and then brought back is in the barn once" {
     wait(100ms)
   }
 
-  expect tab.texts(css(".stall b")) == ["Buttercup"]
+  expect in_barn(tab) == [buttercup.as_listed()]
   tab.reload()
-  wait(100ms)
-  expect tab.texts(css(".stall b")) == ["Buttercup"]
+  expect in_barn(tab) == [buttercup.as_listed()]
 }
 
 test "two tabs that save at once keep both cans" {
@@ -115,26 +102,16 @@ test "two tabs that save at once keep both cans" {
   expect first.texts(css(".stall b")) == ["Buttercup", "Dolly"]
 }
 
-test "a can isn't called saved when the browser has no room, and can be saved later" {
-  tab = open_tab("/")
-  tab.set_storage_full(true)
-  tab.click("Save")
-  wait(100ms)
-  expect not tab.is_visible("Saved")
-  tab.set_storage_full(false)
-  tab.click("Save")
-  wait(100ms)
-  tab.reload()
-  expect tab.is_visible("Saved") and tab.count(css(".stall")) == 1
-}
-
 test "a can that the browser won't save isn't listed, and a notice says so until it's dismissed" {
   tab = open_tab("/")
   tab.set_frame_rate(1)
   tab.set_storage_full(true)
   tab.click("Save")
-  wait(1m)
-  expect tab.count(css(".stall")) == 0 and tab.is_visible("Save")
+  for pause in [100ms, 1m] {
+    wait(pause)
+    expect tab.count(css(".stall")) == 0 and tab.is_visible("Save") and not tab.is_visible("Saved")
+  }
+
   expect complaints(tab) == ["Buttercup couldn't be kept."]
   tab.set_storage_full(false)
   tab.click(each("Save", "Try again"))
@@ -152,13 +129,10 @@ test "Try again saves the can that was refused, and not the one that it has sinc
   expect complaints(tab) == ["Buttercup couldn't be kept."]
   tab.set_storage_full(false)
   tab.click("Try again")
-  wait(100ms)
-  refused: List<Text> = ["Buttercup", "120 g, 10% leak, 32 mm reed, “oo”"]
-  expect complaints(tab).is_empty() and tab.texts(css(".stall :is(b, small)")) == refused
-  expect tab.value("Weight") == "77"
+  expect in_barn(tab) == [buttercup.as_listed()] and complaints(tab).is_empty()
+  expect on_bench(tab) == TestCan { ..buttercup, weight: 77 }
   tab.reload()
-  wait(100ms)
-  expect tab.texts(css(".stall :is(b, small)")) == refused
+  expect in_barn(tab) == [buttercup.as_listed()]
 }
 
 test "a can that the browser won't bring back isn't listed, and can be tried again until it is" {
@@ -187,33 +161,31 @@ test "a can that the browser won't bring back isn't listed, and can be tried aga
 test "parts can still be changed when the browser has no room" {
   tab = open_tab("/")
   tab.set_storage_full(true)
-  build_mabel(tab)
-  expect has_mabel_on_bench(tab)
+  build(tab, mabel)
+  expect on_bench(tab) == mabel
 }
 
-fn link_to_mabel() -> Text {
+fn copied_link_to_mabel() -> Text {
   tab = open_tab("/")
-  build_mabel(tab)
-  tab.click("Copy link")
-  (_, query) = (tab.copied() else "").cut('?')
-  "/?{query else ""}"
+  build(tab, mabel)
+  copy_can_link(tab)
 }
 
 test "a link carries a can to a friend's shelf" {
-  friend = open_tab(link_to_mabel(), browser: "friend")
+  friend = open_tab(copied_link_to_mabel(), browser: "friend")
   expect friend.texts(css(".delivery small")) == ["173 g, 61% leak, 27 mm reed, “ee”"]
   friend.click("Let it in")
-  expect has_mabel_on_bench(friend) and friend.address() == "/"
+  expect on_bench(friend) == mabel and friend.address() == "/"
 }
 
 test "a can that's turned away changes nothing" {
-  friend = open_tab(link_to_mabel(), browser: "friend")
+  friend = open_tab(copied_link_to_mabel(), browser: "friend")
   friend.click("No thanks")
   expect friend.value("Name") == "Buttercup" and friend.count(css("dialog")) == 0
 }
 
 test "a link that's cut short, or has an impossible part, is refused" {
-  link = link_to_mabel()
+  link = copied_link_to_mabel()
   friend = open_tab(if each(true, false) { link[..30] } else { link.replace("173", "999") })
   expect friend.has_text(css(".delivery"), "damaged on the way")
   friend.click("Go to the shelf")
@@ -221,51 +193,37 @@ test "a link that's cut short, or has an impossible part, is refused" {
 }
 
 // Each opening, both ends of each part, and names that a link or JSON could mangle.
-data Oddity { name: Str, weight: Int, leak: Int, reed: Int, opening: Str }
-
-const oddities = [
-  Oddity { name: "Salt & Pepper #1", weight: 20, leak: 0, reed: 4, opening: "round, oo" },
-  Oddity { name: "1+1=2? 100%25", weight: 200, leak: 100, reed: 40, opening: "oval, oh" },
-  Oddity { name: `"Moo" \ <b>`, weight: 21, leak: 99, reed: 5, opening: "wide, ah" },
-  Oddity { name: " Zoë 🐄 牛 ", weight: 199, leak: 1, reed: 39, opening: "slot, eh" },
-  Oddity { name: "", weight: 77, leak: 50, reed: 20, opening: "slit, ee" },
+const oddities: List<TestCan> = [
+  TestCan { name: "Salt & Pepper #1", weight: 20, leak: 0, reed: 4, opening: "round, oo" },
+  TestCan { name: "1+1=2? 100%25", weight: 200, leak: 100, reed: 40, opening: "oval, oh" },
+  TestCan { name: `"Moo" \ <b>`, weight: 21, leak: 99, reed: 5, opening: "wide, ah" },
+  TestCan { name: " Zoë 🐄 牛 ", weight: 199, leak: 1, reed: 39, opening: "slot, eh" },
+  TestCan { name: "", weight: 77, leak: 50, reed: 20, opening: "slit, ee" },
 ]
-
-fn is_on_bench(tab: BrowserTab, can: Oddity) -> Bool {
-  tab.value("Name") == can.name
-    and tab.texts(css(".reading")) == ["{can.weight} g", "{can.leak}%", "{can.reed} mm"]
-    and tab.is_checked(can.opening)
-}
 
 test "an odd can comes back the same from the shelf, the barn and a link" {
   set_time_limit(2m)
   can = oddities[each(0..oddities.size)]
   tab = open_tab("/")
-  tab.type("Name", can.name)
-  tab.type("Weight", "{can.weight}")
-  tab.type("Leak", "{can.leak}")
-  tab.type("Reed", "{can.reed}")
-  tab.click(can.opening)
+  build(tab, can)
   tab.click("Save")
-  tab.click("Copy link")
+  link = copy_can_link(tab)
   expect tab.has_text(css(".toast"), "Copied a link")
-  (_, query) = (tab.copied() else "").cut('?')
   wait(100ms)
   tab.reload()
-  expect is_on_bench(tab, can)
+  expect on_bench(tab) == can
   tab.click("Work on Clover")
   tab.click(css(".stall"))
-  expect is_on_bench(tab, can)
-  friend = open_tab("/?{query else ""}", browser: "friend")
+  expect on_bench(tab) == can
+  friend = open_tab(link, browser: "friend")
   friend.click("Let it in")
-  expect is_on_bench(friend, can)
+  expect on_bench(friend) == can
 }
 
 test "the links that people have already sent still open" {
-  sent = `{"name":"Mabel","parts":{"weight":173,"leak":61,"reed":27,"opening":"slit"}}`
-  friend = open_tab("/?can={sent.percent_encode()}")
+  friend = open_tab(link_to_can(mabel))
   friend.click("Let it in")
-  expect has_mabel_on_bench(friend)
+  expect on_bench(friend) == mabel
 }
 
 test "a can that differs in any one thing is saved beside the first" {
@@ -323,7 +281,7 @@ test "a can from the barn is undone apart from the edit after it, and only if it
   tab.click("Put Buttercup on the shelf")
   tab.type("Leak", "70")
   tab.click("Undo")
-  expect tab.value("Name") == "Buttercup" and tab.texts(css(".reading"))[1] == "10%"
+  expect on_bench(tab) == buttercup
   tab.click("Undo")
   expect tab.value("Name") == "Zorp"
 }
@@ -356,7 +314,7 @@ test "a barn whose can is damaged doesn't pass for an empty one" {
 
 test "every record in the barn is either listed or counted as unreadable" {
   set_time_limit(2m)
-  sound = `{"name":"Mabel","parts":{"weight":173,"leak":61,"reed":27,"opening":"slit"}}`
+  sound = mabel.as_json()
   spoiled = ["", sound[..30], sound.replace("173", "999"), sound.replace("slit", "star")]
   (listed, lost) = (each(0, 1), each(0, 1, 4))
   tab = open_tab("/")

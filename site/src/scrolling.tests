@@ -1,15 +1,12 @@
 // A finger on a slider either scrolls the page or works the slider.
 import test_tabs { BrowserTab, css, wait }
 import ./helpers {
-  NoAudio, Screen, open_with_notice_gone, readout, sideways_phone, titles, upright_phone,
+  NoAudio, Screen, TestCan, buttercup, on_bench, open_with_notice_gone, readout, sideways_phone,
+  titles, upright_phone,
 }
 import ./state/speaker
 
 with test_tabs, speaker.AudioDevice = NoAudio {}
-
-const buttercups_parts: List<Text> = ["120 g", "10%", "32 mm"]
-
-fn parts(tab: BrowserTab) -> List<Text> { tab.texts(css(".reading")) }
 
 // Sets off from this far along a control, and returns whether the page scrolled. The finger goes no
 // higher than the top of the screen.
@@ -35,11 +32,11 @@ test "a swipe up from a slider scrolls the page, and changes no part and no tilt
   set_time_limit(2m)
   tab = open_with_notice_gone(each(upright_phone, sideways_phone))
   swipe_up_from_each_slider(tab)
-  expect parts(tab) == buttercups_parts and tab.texts(css(".tilt .number")) == ["0°"]
+  expect on_bench(tab) == buttercup and tab.texts(css(".tilt .number")) == ["0°"]
   expect ["Weight", "Leak", "Reed", "Tilt"].map(it => tab.value(it)) == ["120", "10", "32", "0"]
   expect tab.is_disabled("Undo")
   tab.reload()
-  expect parts(tab) == buttercups_parts
+  expect on_bench(tab) == buttercup
 }
 
 test "scrolling records nothing, and a sideways drag and a tap still set a slider" {
@@ -51,12 +48,12 @@ test "scrolling records nothing, and a sideways drag and a tap still set a slide
   expect titles(tab).is_empty()
   tab.finger_down("Reed", 0.77 * tab.bounding_box("Reed").width, 12.0)
   tab.finger_move("Reed", 0.0, 12.0)
-  expect parts(tab)[2] == "4 mm"
+  expect on_bench(tab).reed == 4
   tab.finger_up()
   tab.click("Undo")
-  expect parts(tab) == buttercups_parts and tab.is_disabled("Undo")
+  expect on_bench(tab) == buttercup and tab.is_disabled("Undo")
   tab.tap("Reed")
-  expect parts(tab)[2] == "22 mm"
+  expect on_bench(tab).reed == 22
 }
 
 test "a finger works a slider if it sets off more sideways than up or down, and otherwise scrolls" {
@@ -66,9 +63,9 @@ test "a finger works a slider if it sets off more sideways than up or down, and 
   for (right, down) in [(-80, -60), (-80, 60), (80, -60), (-60, -80), (60, -80), (60, 80)] {
     is_sideways = right.abs() > down.abs()
     expect swipe(tab, "Weight", 0.5, F64(right), F64(down)) == not is_sideways
-    expect (parts(tab) != buttercups_parts) == is_sideways
+    expect (on_bench(tab) != buttercup) == is_sideways
     if is_sideways { tab.click("Undo") }
-    expect parts(tab) == buttercups_parts and tab.is_disabled("Undo")
+    expect on_bench(tab) == buttercup and tab.is_disabled("Undo")
   }
 }
 
@@ -80,7 +77,7 @@ test "a slide that turns upward goes on sliding, and the page stays put" {
   tab.finger_move("Reed", 170.0, 12.0)
   tab.finger_move("Reed", 0.0, -250.0)
   tab.finger_up()
-  expect parts(tab)[2] == "4 mm" and tab.bounding_box("Reed") == box
+  expect on_bench(tab).reed == 4 and tab.bounding_box("Reed") == box
 }
 
 test "a finger that rests on a slider, or is interrupted there, doesn't move its knob" {
@@ -92,7 +89,7 @@ test "a finger that rests on a slider, or is interrupted there, doesn't move its
   tab.cancel_touch()
   expect tab.value("Reed") == "32" and tab.is_disabled("Undo")
   tab.press_in("Reed", "left")
-  expect parts(tab)[2] == "31 mm"
+  expect on_bench(tab).reed == 31
 }
 
 test "each tap sets a slider just as a click there does, in a step of its own" {
@@ -130,15 +127,15 @@ test "a slide is one step of Undo, whenever and however another can is played me
     if how == "held from before" { tab.finger_down(stage, 0.0, -140.0, finger: 2) }
     tab.finger_down("Reed", 250.0, 12.0)
     tab.finger_move("Reed", 150.0, 12.0)
-    expect parts(tab) != buttercups_parts
+    expect on_bench(tab) != buttercup
     if how != "held from before" { tab.finger_down(stage, 0.0, -140.0, finger: 2) }
     if how != "tapped" { tab.finger_move(stage, 100.0, -140.0, finger: 2) }
     tab.finger_up(finger: 2)
     tab.finger_move("Reed", 0.0, 12.0)
     tab.finger_up()
-    expect parts(tab) == ["120 g", "10%", "4 mm"]
+    expect on_bench(tab) == TestCan { ..buttercup, reed: 4 }
     tab.click("Undo")
-    expect parts(tab) == buttercups_parts and tab.is_disabled("Undo")
+    expect on_bench(tab) == buttercup and tab.is_disabled("Undo")
   }
 }
 
@@ -150,9 +147,9 @@ test "the rest of a slide can be undone after an Undo in the middle of it" {
   tab.press_in("Undo", "enter")
   tab.finger_move("Reed", 0.0, 12.0)
   tab.finger_up()
-  expect parts(tab)[2] == "4 mm"
+  expect on_bench(tab).reed == 4
   tab.click("Undo")
-  expect parts(tab) == buttercups_parts
+  expect on_bench(tab) == buttercup
 }
 
 test "turning the wheel while the mouse rests on the shelf tilts nothing, and records nothing" {

@@ -1,8 +1,8 @@
 // The bar, as a slider.
 import test_tabs { BrowserTab, css, open_tab, wait }
 import ./helpers {
-  NoAudio, NoViewport, Screen, desktop, dolly_flips_in, is_upright_and_silent, link_to, open_on,
-  readout, record_late_lamb, upright_phone,
+  NoAudio, NoViewport, Screen, desktop, dolly_flips_in, is_upright_and_silent, copy_tune_link,
+  open_on, readout, record_late_lamb, upright_phone,
 }
 import ./state/speaker
 import ./views/portraits
@@ -50,7 +50,7 @@ test "a click on the bar plays on from there, and a tune waits while the bar is 
 test "the arrows move a paused tune by a second, and leave it paused and its link as it was" {
   tab = open_tab("/")
   record_late_lamb(tab)
-  link = link_to(tab, "Tune 1")
+  link = copy_tune_link(tab, "Tune 1")
   tab.click("Play")
   wait(1500ms)
   tab.click("Pause")
@@ -76,10 +76,10 @@ test "the arrows move a paused tune by a second, and leave it paused and its lin
 
   expect tab.is_visible("Play")
   tab.click("Stop")
-  expect tab.is_enabled("Record") and link_to(tab, "Tune 1") == link
+  expect tab.is_enabled("Record") and copy_tune_link(tab, "Tune 1") == link
   tab.reload()
   wait(100ms)
-  expect link_to(tab, "Tune 1") == link
+  expect copy_tune_link(tab, "Tune 1") == link
 }
 
 test "the arrows move a tune that's playing, and it plays on" {

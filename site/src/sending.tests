@@ -3,7 +3,8 @@ import bytes
 import codec
 import test_tabs { BrowserTab, css, open_tab, wait }
 import ./helpers {
-  NoAudio, NoViewport, link_to, name_field, readout, record_a_tap, record_duet, titles,
+  NoAudio, NoViewport, buttercup, copy_tune_link, link_to_can, mabel, name_field, on_bench, readout,
+  record_a_tap, record_duet, titles,
 }
 import ./state/speaker
 import ./views/portraits
@@ -13,7 +14,7 @@ with test_tabs, speaker.AudioDevice = NoAudio {}, portraits.Viewport = NoViewpor
 fn link_to_duet() -> Text {
   tab = open_tab("/")
   record_duet(tab)
-  link_to(tab, "Tune 1")
+  copy_tune_link(tab, "Tune 1")
 }
 
 fn has_kept_nothing(tab: BrowserTab) -> Bool {
@@ -40,15 +41,14 @@ test "a link offers its tune, which can be played and declined without anything 
 }
 
 test "Escape turns away a link's can or its tune, and nothing is kept" {
-  can = `{"name":"Mabel","parts":{"weight":173,"leak":61,"reed":27,"opening":"slit"}}`
-  links = ["/?can={can.percent_encode()}", link_to_duet()]
+  links = [link_to_can(mabel), link_to_duet()]
   friend = open_tab("/", browser: "friend")
   for link in links {
     friend.visit(link)
     expect friend.is_visible("No thanks")
     friend.press("escape")
     expect friend.count(css("dialog")) == 0 and friend.address() == "/"
-    expect friend.value("Name") == "Buttercup" and has_kept_nothing(friend)
+    expect on_bench(friend) == buttercup and has_kept_nothing(friend)
   }
 }
 
@@ -76,7 +76,7 @@ test "a friend can use a tune's cans, and undo that in one step" {
   tab.click("Work on Zorp")
   tab.type("Name", "Zed")
   record_a_tap(tab)
-  friend = open_tab(link_to(tab, "Tune 1"), browser: "friend")
+  friend = open_tab(copy_tune_link(tab, "Tune 1"), browser: "friend")
   friend.click("Keep it")
   wait(100ms)
   friend.click("Use its cans, from Tune 1")
@@ -105,7 +105,7 @@ test "a link that's cut short, or has a tune of 61 seconds or a can of 500 g, is
   ticks = (tab.attribute(css("progress"), "value") else "").to_int() else panic("no progress")
   tab.click("Stop")
   wait(100ms)
-  link = link_to(tab, "Tune 1")
+  link = copy_tune_link(tab, "Tune 1")
   friend = open_tab(forged(forged(link, ticks, 60 * 250), 199, 200), browser: "friend")
   expect friend.has_text(css(".delivery"), "Tune 1, 60.0 s")
   spoiled = [link[..link.size - 10], "/#tun", forged(link, ticks, 61 * 250), forged(link, 199, 500)]
@@ -121,7 +121,7 @@ test "a tune that the browser won't store still gives a link that works" {
   tab = open_tab("/")
   tab.set_storage_full(true)
   record_a_tap(tab)
-  friend = open_tab(link_to(tab, "Tune 1"), browser: "friend")
+  friend = open_tab(copy_tune_link(tab, "Tune 1"), browser: "friend")
   friend.set_storage_full(true)
   friend.click("Keep it")
   expect titles(friend) == ["Tune 1"] and friend.count(css("[data-kind=success]")) == 0
@@ -176,7 +176,7 @@ test "every weight is where it was, from a link and at a quarter of the frame ra
 
   tab.click("Stop")
   wait(100ms)
-  link = link_to(tab, "Tune 1")
+  link = copy_tune_link(tab, "Tune 1")
   tab.close()
   friend = open_tab(link, browser: "friend")
   friend.set_frame_rate(15)

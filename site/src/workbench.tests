@@ -1,5 +1,5 @@
 import test_tabs { becomes_true, css, open_tab, wait }
-import ./helpers { NoAudio, NoViewport, is_upright_and_silent }
+import ./helpers { NoAudio, NoViewport, buttercup, dolly, is_upright_and_silent, on_bench }
 import ./state/speaker
 import ./views/portraits
 
@@ -7,11 +7,10 @@ with test_tabs, speaker.AudioDevice = NoAudio {}, portraits.Viewport = NoViewpor
 
 test "a name plate puts its can on the bench without flipping it" {
   tab = open_tab("/")
-  expect tab.texts(css(".reading")) == ["120 g", "10%", "32 mm"]
+  expect on_bench(tab) == buttercup
   tab.click("Work on Dolly")
   wait(500ms)
-  expect tab.value("Name") == "Dolly" and tab.is_checked("slot, eh")
-  expect tab.texts(css(".reading")) == ["130 g", "45%", "14 mm"]
+  expect on_bench(tab) == dolly
   expect tab.count(css(".sounding")) == 0
 }
 
@@ -36,7 +35,7 @@ test "new parts are drawn in the chosen can, and in no other" {
   expect tab.attribute(css("#spot-2 .reed"), "x2") == "76"
   expect tab.attribute(css("#spot-2 .mouth"), "data-opening") == "wide"
   tab.click("Work on Buttercup")
-  expect tab.texts(css(".reading")) == ["120 g", "10%", "32 mm"] and tab.is_checked("round, oo")
+  expect on_bench(tab) == buttercup
 }
 
 test "the reed's length decides the creature" {
@@ -111,8 +110,7 @@ test "a surprise introduces itself, and Undo gets back the can from before" {
   }
 
   for _ in 0..2 { tab.click("Undo") }
-  expect tab.value("Name") == "Buttercup"
-  expect tab.texts(css(".reading")) == ["120 g", "10%", "32 mm"]
+  expect on_bench(tab) == buttercup
 }
 
 test "the chart is gold only above the reed's need, and its gauge is the chosen can's" {
@@ -143,7 +141,7 @@ test "playing another can in the middle of a slide doesn't rebuild that can" {
   tab.point_at("Weight", 300.0, 12.0)
   tab.pointer_up()
   tab.click("Work on Dolly")
-  expect tab.texts(css(".reading")) == ["130 g", "45%", "14 mm"]
+  expect on_bench(tab) == dolly
 }
 
 test "the mouse on a part's slider keeps the bench on its can, but the mouse on Tilt doesn't" {
@@ -177,7 +175,7 @@ test "a slide changes only the can that it began on, however another is played m
     expect tab.value("Name") == "Buttercup" and tab.value(part) != halfway
     expect becomes_true(1s, () => tab.count(css(`#spot-2 .turning[transform="rotate(0.0)"]`)) == 0)
     tab.click("Work on Dolly")
-    expect tab.value("Name") == "Dolly" and tab.texts(css(".reading")) == ["130 g", "45%", "14 mm"]
+    expect on_bench(tab) == dolly
   }
 }
 
