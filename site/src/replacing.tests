@@ -81,15 +81,6 @@ test "cans that trade places with the barn's are each kept once" {
   expect in_barn(tab) == both and tab.texts(css(".name-plate")) == first_six
 }
 
-test "Undo leaves the barn alone" {
-  tab = open_tab("/")
-  tab.click("Surprise me")
-  tab.click("Undo")
-  expect on_bench(tab) == buttercup and in_barn(tab) == [buttercup.as_listed()]
-  tab.click("Surprise me")
-  expect in_barn(tab) == [buttercup.as_listed()]
-}
-
 test "a can's exact twin sends nothing to the barn, and its offer doesn't say that it will" {
   tab = open_tab(link_to_can(buttercup))
   expect tab.texts(css(".delivery p")) == ["Buttercup would like Buttercup’s place on your shelf."]

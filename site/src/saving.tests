@@ -15,17 +15,6 @@ test "the shelf is as it was left after a reload" {
   expect on_bench(tab) == mabel
 }
 
-test "Undo takes back one edit at a time, on whichever can it was" {
-  tab = open_tab("/")
-  tab.type("Weight", "50")
-  tab.type("Leak", "70")
-  tab.click("Work on Zorp")
-  tab.click("Undo")
-  expect on_bench(tab) == TestCan { ..buttercup, weight: 50 }
-  tab.click("Undo")
-  expect on_bench(tab) == buttercup and tab.is_disabled("Undo")
-}
-
 test "two tabs that change different cans keep both changes" {
   (first, second) = (open_tab("/"), open_tab("/"))
   second.click("Work on Dolly")
@@ -259,33 +248,6 @@ test "the barn sorts by name, and removes and brings back just the cans that are
   expect tab.texts(css(".stall b")) == ["Clover", "Zorp"]
 }
 
-test "a change in another tab empties Undo, and the rest of an edit can still be undone" {
-  (tab, other) = (open_tab("/"), open_tab("/"))
-  tab.type("Name", "Ma")
-  expect tab.is_enabled("Undo")
-  other.click("Work on Dolly")
-  other.type("Name", "Shaun")
-  wait(100ms)
-  expect tab.is_disabled("Undo")
-  tab.type("Name", "Mabel")
-  tab.click("Undo")
-  expect tab.texts(css(".name-plate"))[..2] == ["Ma", "Shaun"]
-}
-
-test "a can from the barn is undone apart from the edit after it, and only if it changed anything" {
-  tab = open_tab("/")
-  tab.click("Save")
-  tab.click("Put Buttercup on the shelf")
-  expect tab.is_disabled("Undo")
-  tab.click("Work on Zorp")
-  tab.click("Put Buttercup on the shelf")
-  tab.type("Leak", "70")
-  tab.click("Undo")
-  expect on_bench(tab) == buttercup
-  tab.click("Undo")
-  expect tab.value("Name") == "Zorp"
-}
-
 test "a name is cut off at 16 letters, and what's left is kept" {
   tab = open_tab("/")
   tab.type("Name", "Buttercup the Magnificent")
@@ -326,22 +288,4 @@ test "every record in the barn is either listed or counted as unreadable" {
   expect tab.count(css(".stall")) == listed
   expect notes.has("The cans that you save will live here.") == (listed + lost == 0)
   expect notes.filter_map(note => note.cut(' ').0.to_int()).sum() == lost
-}
-
-// Each notch of a slider is a step of its own from the keyboard, and a held key makes 30 a second.
-test "Undo still reaches a replaced can after more than a thousand small changes" {
-  set_time_limit(6m)
-  tab = open_tab("/")
-  tab.set_frame_rate(1)
-  tab.type("Name", "Mabel")
-  tab.click("Surprise me")
-  tab.type("Weight", "200")
-  tab.type("Leak", "99")
-  for _ in 0..501 {
-    tab.press("right")
-    tab.press("left")
-  }
-
-  while tab.is_enabled("Undo") and tab.value("Name") != "Mabel" { tab.click("Undo") }
-  expect tab.value("Name") == "Mabel"
 }

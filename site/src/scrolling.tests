@@ -1,8 +1,8 @@
 // A finger on a slider either scrolls the page or works the slider.
 import test_tabs { BrowserTab, css, wait }
 import ./helpers {
-  NoAudio, Screen, TestCan, buttercup, on_bench, open_with_notice_gone, readout, sideways_phone,
-  titles, upright_phone,
+  NoAudio, Screen, buttercup, on_bench, open_with_notice_gone, readout, sideways_phone, titles,
+  upright_phone,
 }
 import ./state/speaker
 
@@ -115,41 +115,6 @@ test "each tap sets a slider just as a click there does, in a step of its own" {
     tab.pointer_up()
     expect tab.value(slider) == tapped[at]
   }
-}
-
-test "a slide is one step of Undo, whenever and however another can is played meanwhile" {
-  set_time_limit(3m)
-
-  // On a shorter screen, the test itself would scroll the slider away to reach the shelf.
-  (tab, stage) = (open_with_notice_gone(Screen { ..upright_phone, height: 1200 }), css(".stage"))
-  for how in ["held from before", "tapped", "tipped"] {
-    tab.tap("Work on Buttercup")
-    if how == "held from before" { tab.finger_down(stage, 0.0, -140.0, finger: 2) }
-    tab.finger_down("Reed", 250.0, 12.0)
-    tab.finger_move("Reed", 150.0, 12.0)
-    expect on_bench(tab) != buttercup
-    if how != "held from before" { tab.finger_down(stage, 0.0, -140.0, finger: 2) }
-    if how != "tapped" { tab.finger_move(stage, 100.0, -140.0, finger: 2) }
-    tab.finger_up(finger: 2)
-    tab.finger_move("Reed", 0.0, 12.0)
-    tab.finger_up()
-    expect on_bench(tab) == TestCan { ..buttercup, reed: 4 }
-    tab.click("Undo")
-    expect on_bench(tab) == buttercup and tab.is_disabled("Undo")
-  }
-}
-
-test "the rest of a slide can be undone after an Undo in the middle of it" {
-  set_time_limit(2m)
-  tab = open_with_notice_gone(upright_phone)
-  tab.finger_down("Reed", 250.0, 12.0)
-  tab.finger_move("Reed", 150.0, 12.0)
-  tab.press_in("Undo", "enter")
-  tab.finger_move("Reed", 0.0, 12.0)
-  tab.finger_up()
-  expect on_bench(tab).reed == 4
-  tab.click("Undo")
-  expect on_bench(tab) == buttercup
 }
 
 test "turning the wheel while the mouse rests on the shelf tilts nothing, and records nothing" {

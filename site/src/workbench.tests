@@ -101,18 +101,6 @@ test "a can that's too weak for its reed says why, and sinks in silence" {
   expect tab.count(css(".sounding")) == 0 and tab.count(css(".bubble")) == 0
 }
 
-test "a surprise introduces itself, and Undo gets back the can from before" {
-  tab = open_tab("/")
-  for _ in 0..2 {
-    tab.click("Surprise me")
-    wait(500ms)
-    expect tab.count(css("#spot-1 .sounding")) == 1 and tab.value("Name") != "Buttercup"
-  }
-
-  for _ in 0..2 { tab.click("Undo") }
-  expect on_bench(tab) == buttercup
-}
-
 test "the chart is gold only above the reed's need, and its gauge is the chosen can's" {
   tab = open_tab("/")
   tab.click("Flip Clover")
@@ -121,14 +109,6 @@ test "the chart is gold only above the reed's need, and its gauge is the chosen 
   // By hand, Clover needs 27 mL/s and gets 56.6.
   expect (tab.attribute(css("path.enough"), "d") else "").starts_with("M0 -21.6L")
   expect tab.attribute(css("#gauge"), "height") == "45"
-}
-
-test "one burst of typing is undone in one step" {
-  tab = open_tab("/")
-  for name in ["M", "Ma", "Mabel"] { tab.type("Name", name) }
-  expect tab.texts(css("#spot-1 .name-plate")) == ["Mabel"]
-  tab.click("Undo")
-  expect tab.value("Name") == "Buttercup"
 }
 
 test "playing another can in the middle of a slide doesn't rebuild that can" {
