@@ -38,6 +38,13 @@ test "new parts are drawn in the chosen can, and in no other" {
   expect on_bench(tab) == buttercup
 }
 
+test "each part's slider covers just that part's range" {
+  tab = open_tab("/")
+  for (part, lowest, highest) in [("Weight", 20, 200), ("Leak", 0, 100), ("Reed", 4, 40)] {
+    expect tab.attribute(part, "min") == "{lowest}" and tab.attribute(part, "max") == "{highest}"
+  }
+}
+
 test "the reed's length decides the creature" {
   tab = open_tab("/")
   for (reed, creature) in [(8, "visitor"), (9, "lamb"), (19, "lamb"), (20, "cow")] {

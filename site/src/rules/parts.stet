@@ -6,6 +6,21 @@ pub type Grams = Int where 20 <= it <= 200
 pub type Percent = Int where 0 <= it <= 100
 pub type Millimeters = Int where 4 <= it <= 40
 
+pub data Bounds { lowest: Int, highest: Int }
+
+// These are read off the types above when the page is built, so that each range is written once.
+pub const weight_bounds = bounds_of(n => Grams.of(n) is not none)
+pub const leak_bounds = bounds_of(n => Percent.of(n) is not none)
+pub const reed_bounds = bounds_of(n => Millimeters.of(n) is not none)
+
+fn bounds_of(is_allowed: fn(Int) -> Bool) -> Bounds {
+  var lowest = 0
+  while not is_allowed(lowest) { lowest += 1 }
+  var highest = lowest
+  while is_allowed(highest + 1) { highest += 1 }
+  Bounds { lowest, highest }
+}
+
 // The shape of the hole that the air leaves by. Its two resonances, in hertz, are a spoken vowel's.
 pub table Opening | vowel: Str | low_formant: F64 | high_formant: F64 {
   round           | "oo"       | 350.0            | 760.0

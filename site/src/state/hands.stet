@@ -17,17 +17,18 @@ type Grip =
   | pressing(spot: Spot, x: F64, y: F64)
   | holding(spot: Spot, x: F64, y: F64)
   | tilting(bearing: F64?)
-  | sliding
+  // Any pointer that's down on Weight, Leak or Reed, whether or not it has moved.
+  | on_part_slider
 
 fn Grip.spot(self) -> Spot? {
   match self {
     :pressing(spot, _, _) | :holding(spot, _, _) => spot
-    :tilting(_) | :sliding => none
+    :tilting(_) | :on_part_slider => none
   }
 }
 
 var grips = Map<Int, Grip>()
-pub live is_sliding = @grips.any((_, grip) => grip is :sliding)
+pub live is_on_part_slider = @grips.any((_, grip) => grip is :on_part_slider)
 
 // When a pointer was last lifted, in milliseconds.
 var lifted_at: F64? = none
@@ -50,8 +51,8 @@ pub fn press_shelf(event: PointerEvent) {
   if event.button == 0 { @grips[event.id] = :tilting(bearing_of(event)) }
 }
 
-pub fn press_slider(event: PointerEvent) {
-  if event.button == 0 { @grips[event.id] = :sliding }
+pub fn press_part_slider(event: PointerEvent) {
+  if event.button == 0 { @grips[event.id] = :on_part_slider }
 }
 
 pub fn follow(event: PointerEvent) {
@@ -75,7 +76,7 @@ pub fn follow(event: PointerEvent) {
       fingers = @grips.count((_, other) => other is :tilting(_))
       play.tilt_to(play.toy.tilt.target + turned / F64(fingers))
     }
-    :sliding => {}
+    :on_part_slider => {}
   }
 }
 

@@ -1,11 +1,11 @@
 // Which cans are on the shelf, and which of them is on the workbench. The browser keeps the shelf.
 import json { Json }
 import storage
-import extra/undo
 import ../rules/design { Design, Name, first_herd }
 import ../rules/parts { Parts }
 import ../rules/scene { Herd }
 import ../rules/shelf { Spot, can_count }
+import ../rules/steps { Placed, Steps }
 import ./barn
 import ./hands
 import ./play
@@ -13,19 +13,14 @@ import ./play
 data Lineup { designs: List<Design> } where designs.size == can_count
 Lineup is Json
 
-data Placed { spot: Spot, can: Design }
-
-// No step is forgotten, since it may hold the only copy of a can.
-var history = undo.History<List<Placed>>.new(max_steps: Size.largest())
-
-// The many changes of one slide, or of one burst of typing, are undone together.
-var is_mid_edit = false
+var history = Steps()
 
 // What Surprise me has made since the page was loaded. These would only fill the barn.
 var surprises = Set<Design>()
 
+// A change in another tab empties Undo, which could otherwise erase that tab's work.
 live lineup =
-  storage.slot("shelf", Lineup { designs: first_herd }, on.outside_change: forget_history())
+  storage.slot("shelf", Lineup { designs: first_herd }, on.outside_change: @history = Steps())
 
 pub var chosen_spot: Spot = 0
 pub live designs = @lineup.value.designs
@@ -34,14 +29,24 @@ pub live can_undo = @history.can_undo()
 
 pub fn choose(spot: Spot) {
   // A slider that's being dragged would go on to change the other can, in a second step of Undo.
-  if hands.is_sliding { return }
-  finish_edit()
+  if hands.is_on_part_slider { return }
+
+  // An edit's step holds just the can that it began on.
+  @history.end_edit()
   @chosen_spot = spot
 }
 
 pub fn rename(name: Name) { alter_chosen(Design { ..@chosen, name }) }
 pub fn refit(parts: Parts) { alter_chosen(Design { ..@chosen, parts }) }
-pub fn finish_edit() { @is_mid_edit = false }
+
+// For when a slider is let go or a field is left, so that the next change is a new step of Undo.
+pub fn end_edit() { @history.end_edit() }
+
+fn alter_chosen(can: Design) {
+  if is_locked() or can == @chosen { return }
+  @history.add_change(Placed { spot: @chosen_spot, can: @chosen })
+  store([Placed { spot: @chosen_spot, can }])
+}
 
 // The player's cans are off the shelf while a tune's are on it.
 fn is_locked() -> Bool { play.is_playing }
@@ -66,40 +71,20 @@ fn swap(newcomers: [Placed]) {
   @lineup.read_again()
   leaving = newcomers.filter(it => sends_to_barn(it.spot, it.can)).map(it => @designs[it.spot])
   if not leaving.is_empty() { barn.take_in(Set.of(leaving).keys()) }
-  finish_edit()
-  alter(newcomers)
-  finish_edit()
+  changes = newcomers.filter(it => it.can != @designs[it.spot])
+  @history.add_swap(changes.map(it => Placed { ..it, can: @designs[it.spot] }))
+  if not changes.is_empty() { store(changes) }
 }
 
-pub fn undo_edit() {
-  var step = List<Placed>()
-  if is_locked() or not @history.undo(edit step) { return }
-  finish_edit()
+pub fn undo() {
+  if is_locked() { return }
+  step = @history.take_last() else return
   choose(step[0].spot)
   store(step)
-}
-
-fn alter_chosen(can: Design) { alter([Placed { spot: @chosen_spot, can }]) }
-
-fn alter(wanted: [Placed]) {
-  changes = wanted.filter(it => it.can != @designs[it.spot])
-  if is_locked() or changes.is_empty() { return }
-  if not @is_mid_edit {
-    @history.record(changes.map(it => Placed { ..it, can: @designs[it.spot] }))
-  }
-
-  @is_mid_edit = true
-  store(changes)
 }
 
 fn store(changes: [Placed]) {
   @lineup.change(it => {
     for placed in changes { it.designs[placed.spot] = placed.can }
   })
-}
-
-// Otherwise Undo could erase what another tab has done.
-fn forget_history() {
-  @history.clear()
-  finish_edit()
 }

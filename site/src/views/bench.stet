@@ -1,7 +1,7 @@
 // The workbench, where the chosen can's parts are changed.
 import icons { Icon }
 import ../rules/design { longest_name }
-import ../rules/parts { Opening, Parts }
+import ../rules/parts { Bounds, Opening, Parts, leak_bounds, reed_bounds, weight_bounds }
 import ../state/barn
 import ../state/hands
 import ../state/herd
@@ -15,11 +15,13 @@ pub view Bench() {
   live shown = play.designs[herd.chosen_spot]
   live parts = @shown.parts
 
+  // Every field's `change` bubbles up to here, and ends its edit. A finger on a slider sends none,
+  // so `PartSlider` ends that edit itself.
   <fieldset
     class="panel"
     disabled={play.is_playing}
     aria-label="Workbench"
-    on.change={herd.finish_edit()}
+    on.change={herd.end_edit()}
   >
     <div class="naming creature-{@parts.creature().name}">
       <input
@@ -32,12 +34,7 @@ pub view Bench() {
         on.input={herd.rename(value)}
       />
       <span class="species">{@parts.creature().name}</span>
-      <button
-        class="icon"
-        aria-label="Undo"
-        disabled={not herd.can_undo}
-        on.click={herd.undo_edit()}
-      >
+      <button class="icon" aria-label="Undo" disabled={not herd.can_undo} on.click={herd.undo()}>
         <Icon name={icons.undo_2}/>
       </button>
     </div>
@@ -74,47 +71,46 @@ view Keeping() {
 }
 
 view Sliders(parts: Parts, on.refit: Parts) {
-  <Part label="Weight" hint="Heavier blows harder" reading="{parts.weight} g">
-    <Slider
-      aria-label="Weight"
-      lowest={20}
-      highest={200}
-      setting={parts.weight}
-      on.pointerdown={hands.press_slider(event)}
-      on.slide={on.refit(Parts { ..parts, weight: value })}
-      on.lift={herd.finish_edit()}
-    />
-  </Part>
-  <Part label="Leak" hint="Leakier is quick and faint" reading="{parts.leak}%">
-    <Slider
-      aria-label="Leak"
-      lowest={0}
-      highest={100}
-      setting={parts.leak}
-      on.pointerdown={hands.press_slider(event)}
-      on.slide={on.refit(Parts { ..parts, leak: value })}
-      on.lift={herd.finish_edit()}
-    />
-  </Part>
-  <Part label="Reed" hint="Visitor, then lamb, then cow" reading="{parts.reed} mm">
-    <Slider
-      aria-label="Reed"
-      lowest={4}
-      highest={40}
-      setting={parts.reed}
-      on.pointerdown={hands.press_slider(event)}
-      on.slide={on.refit(Parts { ..parts, reed: value })}
-      on.lift={herd.finish_edit()}
-    />
-  </Part>
+  <PartSlider
+    label="Weight"
+    hint="Heavier blows harder"
+    unit=" g"
+    bounds={weight_bounds}
+    setting={parts.weight}
+    on.slide={on.refit(Parts { ..parts, weight: value })}
+  />
+  <PartSlider
+    label="Leak"
+    hint="Leakier is quick and faint"
+    unit="%"
+    bounds={leak_bounds}
+    setting={parts.leak}
+    on.slide={on.refit(Parts { ..parts, leak: value })}
+  />
+  <PartSlider
+    label="Reed"
+    hint="Visitor, then lamb, then cow"
+    unit=" mm"
+    bounds={reed_bounds}
+    setting={parts.reed}
+    on.slide={on.refit(Parts { ..parts, reed: value })}
+  />
 }
 
-view Part(label: Str, hint: Str, reading: Str, children: view()) {
+view PartSlider(label: Str, hint: Str, unit: Str, bounds: Bounds, setting: Int, on.slide: Int) {
   <div class="part">
     <b>{label}</b>
     <small>{hint}</small>
-    <span class="reading number">{reading}</span>
-    children()
+    <span class="reading number">"{setting}{unit}"</span>
+    <Slider
+      aria-label={label}
+      lowest={bounds.lowest}
+      highest={bounds.highest}
+      setting={setting}
+      on.pointerdown={hands.press_part_slider(event)}
+      on.slide={on.slide(value)}
+      on.lift={herd.end_edit()}
+    />
   </div>
 }
 
