@@ -1,24 +1,19 @@
-// The cans that have been saved or replaced. Each is a record of its own, so that two tabs can't
-// overwrite each other's, and one that's damaged doesn't take the rest with it.
-import browser
+// The cans that have been saved or replaced. A can is listed only once the browser has stored it.
 import json
 import locale
 import router
 import storage
 import widgets/toasts
 import ../rules/design { Design, first_herd }
+import ./storing
 
 pub data Stall { key id: Text, can: Design }
 
-live records = storage.records<Design>("barn")
+const folder = "barn"
+live records = storage.records<Design>(folder)
 
 pub live stalls = in_order(@records.all.map((id, can) => Stall { id, can }))
-
-pub live is_unavailable = @records.is_unavailable
-pub live unreadable_count = @records.unreadable.size
-
-pub live is_known_empty =
-  @stalls.is_empty() and @unreadable_count == 0 and not (@records.is_loading or @is_unavailable)
+pub live standing = storing.standing_of(@records, not @stalls.is_empty())
 
 pub fn holds(can: Design) -> Bool { id_of(can) is not none }
 
@@ -92,20 +87,16 @@ task ask_before_losing_a_can {
   await router.ask_before_leaving("A can is still on its way to the barn. Leave anyway?")
 }
 
-// Returns whether the can is on disk. It writes the record's file itself, because `@records` lists
-// a can before it's stored, and doesn't say which of its saves has failed. So nothing else may add
-// a can to `@records`.
+// Returns whether the can is on disk, and lists it only then. So nothing else may add a can to
+// `@records`.
 fn store(can: Design) -> Bool {
   claim if result {
     Storage.get_file returned :found(_) or Storage.set_file returned true
   }
 
   id = id_for(can)
-  file = "barn/{id}"
-  if id_of(can) is not none and await Storage.get_file(file) is :found(_) { return true }
-  if not await Storage.set_file(file, File([json.encode(can)], "can.json")) { return false }
-
-  // `@records` only hears of the files that other tabs write.
+  if holds(can) and await storing.has_file(folder, id) { return true }
+  if not await storing.write_file(folder, id, can) { return false }
   @records.set(id, can)
   true
 }

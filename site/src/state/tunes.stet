@@ -1,5 +1,5 @@
-// The list of tunes. Each is a record of its own, as the barn's cans are, and for the same reasons.
-import browser
+// The list of tunes. A tune is listed at once, and stays until a reload even if the browser won't
+// store it, so that it can still be played and sent.
 import json { Json }
 import router
 import storage
@@ -7,6 +7,7 @@ import widgets/toasts
 import ../rules/design { Name }
 import ../rules/track { Track, free_name }
 import ../rules/tune { Tune }
+import ./storing
 
 // The higher its rank, the later a tune joined the list.
 data Kept { track: Track, rank: Int }
@@ -14,7 +15,8 @@ Kept is Json
 
 pub data Row { key id: Text, track: Track, is_refused: Bool }
 
-live records = storage.records<Kept>("tunes")
+const folder = "tunes"
+live records = storage.records<Kept>(folder)
 
 // The tunes that the browser hasn't stored yet, and those of them that it has refused.
 var unstored = Map<Text, Kept>()
@@ -29,11 +31,7 @@ pub live rows = @all.keys()
   .sorted_by(id => (-@all[id].rank, id[..]))
   .map(id => Row { id, track: @all[id].track, is_refused: @refused.has(id) })
 
-pub live is_unavailable = @records.is_unavailable
-pub live unreadable_count = @records.unreadable.size
-
-pub live is_known_empty =
-  @all.is_empty() and @unreadable_count == 0 and not (@records.is_loading or @is_unavailable)
+pub live standing = storing.standing_of(@records, not @all.is_empty())
 
 pub action keep_recording(tune: Tune) {
   overlap if running
@@ -83,35 +81,36 @@ fn on_top(track: Track) -> Kept {
   Kept { track, rank: max(Clock.now().ms(), highest + 1) }
 }
 
-// Lists the tune at once, and returns whether it got to the disk. Like `barn.store`, it writes the
-// record's file itself, because `@records` doesn't say which of its saves has failed.
+// Returns whether the tune got to the disk. It's listed either way.
 fn store(kept: Kept) -> ignorable Bool {
   claim if result { Storage.set_file returned true }
   claim if not result { toasts.show(kind: :error) called }
 
   id = kept.track.id()
-  file = "tunes/{id}"
+  list_as_unstored(id, kept)
+  is_stored = await storing.write_file(folder, id, kept)
+  if is_stored { await list_as_stored(id) } else { mark_as_refused(id, kept.track.title()) }
+  is_stored
+}
+
+fn list_as_unstored(id: Text, kept: Kept) {
   @unstored[id] = kept
   @refused.swap_remove(id)
-  if not await Storage.set_file(file, File([json.encode(kept)], "tune.json")) {
-    @refused.add(id)
-    toasts.show(
-      "{kept.track.title()} couldn't be kept. You can play it and send it until you reload.",
-      kind: :error,
-      duration: 0s,
-    )
+}
 
-    return false
-  }
-
-  // It may have been renamed or removed while it was being written.
+// The tune may have been renamed or removed while its file was being written.
+fn list_as_stored(id: Text) {
   if @unstored.swap_remove(id) is some(latest) {
     @records.set(id, latest)
   } else if not @records.all.has(id) {
-    _ = await Storage.set_file(file, none)
+    await storing.erase_file(folder, id)
   }
+}
 
-  true
+fn mark_as_refused(id: Text, title: Str) {
+  @refused.add(id)
+  notice = "{title} couldn't be kept. You can play it and send it until you reload."
+  toasts.show(notice, kind: :error, duration: 0s)
 }
 
 task ask_before_losing_a_tune {

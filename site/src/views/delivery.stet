@@ -32,7 +32,7 @@ view Offer(can: Design) {
   <p><b>{can.title()}</b>" would like {herd.chosen.title()}’s place on your shelf."</p>
   <small>{can.parts.summary()}</small>
   if herd.sends_to_barn(herd.chosen_spot, can) {
-    if barn.is_unavailable {
+    if barn.standing.is_unavailable {
       <p>"This browser wouldn't open the barn, so {herd.chosen.title()} may not be kept."</p>
     } else {
       <p>"{herd.chosen.title()} will go to the barn."</p>

@@ -3,6 +3,7 @@ import icons { Icon }
 import ../state/barn { Stall }
 import ../state/herd
 import ../state/play
+import ./list_notes { ListNotes }
 import ./portraits { Portraits }
 
 pub view Barn() {
@@ -11,17 +12,10 @@ pub view Barn() {
       <h2>"The barn"</h2>
       if not barn.stalls.is_empty() {
         <small>"Pick one to take {herd.chosen.title()}’s place."</small>
-      } else if barn.is_known_empty {
-        <small>"The cans that you save will live here."</small>
       }
-      if barn.is_unavailable {
-        <small>"This browser wouldn't open the barn, so saved cans may be missing."</small>
-      }
-      if barn.unreadable_count > 0 {
-        <small>
-          "{barn.unreadable_count.with_noun("saved can", "saved cans")} couldn't be read."
-        </small>
-      }
+      <ListNotes standing={barn.standing} list="the barn" one="saved can" many="saved cans">
+        "The cans that you save will live here."
+      </ListNotes>
     </hgroup>
     <ul>
       for stall in barn.stalls { <Saved stall={stall}/> }

@@ -6,19 +6,16 @@ import ../state/herd
 import ../state/links
 import ../state/play
 import ../state/tunes { Row }
+import ./list_notes { ListNotes }
 import ./portraits { Portraits }
 
 pub view TuneList() {
   <section class="panel tunes" aria-label="Tunes" tabindex="-1">
     <hgroup>
       <h2>"Tunes"</h2>
-      if tunes.is_known_empty { <small>"The tunes that you record will be here."</small> }
-      if tunes.is_unavailable {
-        <small>"This browser wouldn't open the list, so tunes may be missing."</small>
-      }
-      if tunes.unreadable_count > 0 {
-        <small>"{tunes.unreadable_count.with_noun("tune", "tunes")} couldn't be read."</small>
-      }
+      <ListNotes standing={tunes.standing} list="the list" one="tune" many="tunes">
+        "The tunes that you record will be here."
+      </ListNotes>
     </hgroup>
     <ul>
       for row in tunes.rows { <Listed row={row}/> }
