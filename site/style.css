@@ -45,7 +45,7 @@ main > header {
 .playroom { grid-area: playroom; display: flex; flex-direction: column }
 
 /* Buttons look like painted wooden blocks. */
-:is(header, .shelf-controls, .transport, .naming, .buttons, .delivery) > button {
+:is(header, .shelf-controls, .transport, .naming, .buttons, .offer) > button {
   border: 2px solid var(--ink);
   background: #fbe9bd;
   box-shadow: inset 0 -3px #33231c30;

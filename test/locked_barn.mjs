@@ -12,7 +12,7 @@ await withTab(async tab => {
     "This browser wouldn't open the barn, so saved cans may be missing.",
   )
   assert.equal(
-    await tab.textOf(".delivery small + p"),
+    await tab.textOf(".offer small + p"),
     "This browser wouldn't open the barn, so Buttercup may not be kept.",
   )
 

@@ -98,7 +98,7 @@ await withTab(async tab => {
   assert.equal((await fetch(`${tab.address}?${fragment.slice(1, 8001)}`)).status, 414)
   for (const change of [takeOver, spoilMath]) await tab.runOnLoad(change)
   await tab.visit(fragment)
-  assert.equal(await tab.textOf(".delivery p"), "Tune 1, 60.0 s")
+  assert.equal(await tab.textOf(".offer p"), "Tune 1, 60.0 s")
   const played = await tab.run(playAt15FramesASecond)
   const both = Object.keys(played).filter(tick => tick in recorded)
   assert(new Set(both.map(tick => played[tick])).size > 500, `only ${both.length} moments were drawn by both`)

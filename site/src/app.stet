@@ -8,14 +8,13 @@ import ./state/keys
 import ./state/play
 import ./state/speaker
 import ./views/bench { Bench }
-import ./views/delivery { Delivery }
+import ./views/offers { CanOffer, TuneOffer }
 import ./views/portraits
 import ./views/shelf_controls { ShelfControls }
 import ./views/stage { Stage }
 import ./views/stalls { Barn }
 import ./views/transport { Transport }
 import ./views/tune_list { TuneList }
-import ./views/tune_offer { TuneOffer }
 
 // No handler can go around the claims of `play.advance`, to move a weight or to sound a tone.
 claim never uses Deck.advance except [play.advance]
@@ -63,7 +62,7 @@ view Page() {
       <TuneList/>
       <Barn/>
     </div>
-    <Delivery/>
+    <CanOffer/>
     <TuneOffer/>
     <toasts.ToastList/>
   </main>

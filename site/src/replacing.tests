@@ -83,7 +83,7 @@ test "cans that trade places with the barn's are each kept once" {
 
 test "a can's exact twin sends nothing to the barn, and its offer doesn't say that it will" {
   tab = open_tab(link_to_can(buttercup))
-  expect tab.texts(css(".delivery p")) == ["Buttercup would like Buttercup’s place on your shelf."]
+  expect tab.texts(css(".offer p")) == ["Buttercup would like Buttercup’s place on your shelf."]
   tab.click("Let it in")
   expect in_barn(tab).is_empty() and news(tab).is_empty()
 }

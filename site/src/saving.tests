@@ -162,7 +162,7 @@ fn copied_link_to_mabel() -> Text {
 
 test "a link carries a can to a friend's shelf" {
   friend = open_tab(copied_link_to_mabel(), browser: "friend")
-  expect friend.texts(css(".delivery small")) == ["173 g, 61% leak, 27 mm reed, “ee”"]
+  expect friend.texts(css(".offer small")) == ["173 g, 61% leak, 27 mm reed, “ee”"]
   friend.click("Let it in")
   expect on_bench(friend) == mabel and friend.address() == "/"
 }
@@ -176,7 +176,7 @@ test "a can that's turned away changes nothing" {
 test "a link that's cut short, or has an impossible part, is refused" {
   link = copied_link_to_mabel()
   friend = open_tab(if each(true, false) { link[..30] } else { link.replace("173", "999") })
-  expect friend.has_text(css(".delivery"), "damaged on the way")
+  expect friend.has_text(css(".offer"), "damaged on the way")
   friend.click("Go to the shelf")
   expect friend.count(css("dialog")) == 0
 }

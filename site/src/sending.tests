@@ -29,7 +29,7 @@ test "a link offers its tune, which can be played and declined without anything 
   friend = open_tab(link_to_duet(), browser: "friend")
   wait(1s)
   offer: List<Text> = ["Tune 1, 4.5 s", "Buttercup, Dolly, Zorp, Bramble, Ambassador, Clover"]
-  expect friend.texts(css(".delivery :is(p, small)")) == offer
+  expect friend.texts(css(".offer :is(p, small)")) == offer
   expect friend.count(css(".sounding")) == 0
   friend.click("Play it")
   wait(1s)
@@ -107,11 +107,11 @@ test "a link that's cut short, or has a tune of 61 seconds or a can of 500 g, is
   wait(100ms)
   link = copy_tune_link(tab, "Tune 1")
   friend = open_tab(forged(forged(link, ticks, 60 * 250), 199, 200), browser: "friend")
-  expect friend.has_text(css(".delivery"), "Tune 1, 60.0 s")
+  expect friend.has_text(css(".offer"), "Tune 1, 60.0 s")
   spoiled = [link[..link.size - 10], "/#tun", forged(link, ticks, 61 * 250), forged(link, 199, 500)]
   for address in spoiled {
     friend.visit(address)
-    expect friend.has_text(css(".delivery"), "This link's tune can't be read.")
+    expect friend.has_text(css(".offer"), "This link's tune can't be read.")
     friend.click("Go to the shelf")
     expect friend.is_disabled("Stop") and has_kept_nothing(friend)
   }

@@ -163,9 +163,9 @@
   &:hover { background: #f7e9c6 }
 }
 
-dialog:has(.delivery) { border: 3px solid var(--ink); background: var(--paper) }
+dialog:has(.offer) { border: 3px solid var(--ink); background: var(--paper) }
 
-.delivery {
+.offer {
   display: grid;
   justify-items: center;
   gap: 0.6rem;

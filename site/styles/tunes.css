@@ -65,8 +65,8 @@
 .tunes .heading input { font-size: 1.05rem }
 .tunes .refused { color: #a23522; font-weight: 700 }
 
-.delivery .cast { justify-self: stretch }
-.delivery .cast svg { max-width: 4rem }
+.offer .cast { justify-self: stretch }
+.offer .cast svg { max-width: 4rem }
 
 .cast {
   display: grid;

@@ -1,4 +1,5 @@
-// Sends a can or a tune to a friend, in a link that holds all of it.
+// Sends a can or a tune to a friend, in a link that holds all of it. What comes in a link is
+// offered, and the friend can take it or dismiss it.
 import browser
 import json
 import router
@@ -6,8 +7,8 @@ import widgets/toasts
 import ../rules/design { Design }
 import ../rules/track { Track, from_code }
 
-pub live has_delivery = router.query("can") is not none
-pub live delivery = json.try_decode<Design>(router.query("can") else "")
+pub live has_can = router.query("can") is not none
+pub live offered_can = json.try_decode<Design>(router.query("can") else "")
 
 // A tune goes after the link's #, which isn't sent to the host, so no host's limit applies.
 const tune_prefix = "tune="
@@ -18,9 +19,10 @@ pub live has_tune = router.fragment().starts_with(tune_prefix)
 
 pub live offered_tune = from_code(router.fragment().strip_prefix(tune_prefix) else "")
 
-pub fn dismiss_delivery() { router.replace("/") }
+// An offer shows for as long as the address holds its can or its tune.
+pub fn dismiss_offer() { router.replace("/") }
 
-pub action copy_link(can: Design) {
+pub action copy_can_link(can: Design) {
   skip if running
 
   await copy_address("?can={json.encode(can).percent_encode()}", can.title())

@@ -42,7 +42,7 @@ pub action keep_recording(tune: Tune) {
   await store(on_top(Track { serial: u32(Random.below(1 << 32)), name, tune }))
 }
 
-pub action keep_gift(track: Track) {
+pub action keep_offered(track: Track) {
   overlap if running
 
   await until not @records.is_loading
@@ -115,7 +115,7 @@ fn mark_as_refused(id: Text, title: Str) {
 
 task ask_before_losing_a_tune {
   run while keep_recording.running
-    or keep_gift.running
+    or keep_offered.running
     or @unstored.any((id, _) => not @refused.has(id))
 
   await router.ask_before_leaving("A tune is still being stored. Leave anyway?")

@@ -66,7 +66,9 @@ view Keeping() {
         <Icon name={icons.warehouse}/>"Save"
       }
     </button>
-    <button on.click={links.copy_link(herd.chosen)}><Icon name={icons.link}/>"Copy link"</button>
+    <button on.click={links.copy_can_link(herd.chosen)}>
+      <Icon name={icons.link}/>"Copy link"
+    </button>
   </div>
 }
 
