@@ -24,14 +24,14 @@ claim never uses speaker.hush except [
   play.record,
   play.start,
   play.pause,
-  play.hold,
+  play.hold_bar,
   play.go_to,
   play.stop,
 ]
 
 // Nor can one halt a tune without silencing it, or move a paused one except through `play.go_to`.
 claim never uses Deck.set_paused except [play.pause, play.carry_on]
-claim never uses Deck.set_held except [play.hold, play.let_go, play.start]
+claim never uses Deck.set_held except [play.hold_bar, play.release_bar, play.start]
 claim never uses Deck.go_to except [play.go_to]
 
 // While a tune plays, nothing here changes the player's cans or sends one to the barn.

@@ -18,18 +18,19 @@ const fastest_roll = 900.0
 const slowest_roll = 150.0
 const rolling_friction = 115.0
 
-type Move = still | held(first_angle: F64) | shaking(ticks_left: Int) | rolling(speed: F64)
+// What's being done to the can just now.
+type Handling = still | held(first_angle: F64) | shaking(ticks_left: Int) | rolling(speed: F64)
 
 pub type Mount {
   pub readonly turn: Spring = Spring {},
   pub readonly slide: Spring = Spring {},
-  move: Move = :still,
+  handling: Handling = :still,
 }
 
 pub fn Mount.new() -> Mount { Mount {} }
 
 pub fn Mount.is_at_rest(self) -> Bool {
-  @move is :still and @turn.is_at_rest() and @slide.is_at_rest()
+  @handling is :still and @turn.is_at_rest() and @slide.is_at_rest()
 }
 
 // Turns the can clockwise until it stands on its other end, whatever the tilt. One that's lying on
@@ -74,23 +75,23 @@ proof fn whole_turns_change_nothing(angle: F64, turns: F64) {
 pub fn Mount.tip(edit self, degrees: F64) { @turn_to(@turn.target + degrees) }
 
 pub fn Mount.shake(edit self) {
-  if @move is :rolling(speed) { @finish_roll(speed) }
-  @move = :shaking(shake_ticks)
+  if @handling is :rolling(speed) { @finish_roll(speed) }
+  @handling = :shaking(shake_ticks)
 }
 
 pub fn Mount.roll(edit self) {
   @slide.target = 0.0
-  @move = :rolling(push_speed)
+  @handling = :rolling(push_speed)
 }
 
 pub fn Mount.grab(edit self) {
   @turn_to(@turn.value)
-  @move = :held(@turn.value)
+  @handling = :held(@turn.value)
 }
 
 // The hand has turned and lifted the can by this much since it took hold.
 pub fn Mount.drag(edit self, tilt: F64, turned: F64, lifted: F64) {
-  :held(first_angle) = @move else return
+  :held(first_angle) = @handling else return
   @turn.target = first_angle + turned
   along = lifted * (@turn.target + tilt).to_radians().cos()
   @slide.target = longest_slide * (along / longest_slide).tanh()
@@ -98,22 +99,22 @@ pub fn Mount.drag(edit self, tilt: F64, turned: F64, lifted: F64) {
 
 // A can that's let go while it's turning fast rolls on. Otherwise it stays as it was tipped.
 pub fn Mount.release(edit self) {
-  if @move is not :held(_) { return }
+  if @handling is not :held(_) { return }
   @turn_to(@turn.target)
   if @turn.speed.abs() > 2.0 * slowest_roll {
-    @move = :rolling(@turn.speed.clamp(-fastest_roll, fastest_roll))
+    @handling = :rolling(@turn.speed.clamp(-fastest_roll, fastest_roll))
   }
 }
 
 // Returns the pull on the weight, which is gravity's share along the can, less the can's own jerk.
 pub fn Mount.tick(edit self, tilt: F64) -> Pull {
-  match @move {
+  match @handling {
     :shaking(ticks_left) => @keep_shaking(ticks_left)
     :rolling(speed) => @keep_rolling(speed)
     :still | :held(_) => {}
   }
 
-  @turn.tick(if @move is :held(_) { 30.0 } else { 13.0 })
+  @turn.tick(if @handling is :held(_) { 30.0 } else { 13.0 })
   jerk = @slide.tick(70.0) / gravity
   pull = -(@turn.value + tilt).to_radians().cos() - jerk
   (pull * 1000.0).round().to_int_clamped(-max_pull, max_pull)
@@ -122,19 +123,19 @@ pub fn Mount.tick(edit self, tilt: F64) -> Pull {
 fn Mount.turn_to(edit self, angle: F64) {
   @turn.target = angle
   @slide.target = 0.0
-  @move = :still
+  @handling = :still
 }
 
 fn Mount.keep_shaking(edit self, ticks_left: Int) {
   if ticks_left == 0 { return @turn_to(@turn.target) }
   @slide.target = shake_reach * (F64(ticks_left) * tick_seconds * shakes_per_second * tau).sin()
-  @move = :shaking(ticks_left - 1)
+  @handling = :shaking(ticks_left - 1)
 }
 
 fn Mount.keep_rolling(edit self, speed: F64) {
   if speed.abs() < slowest_roll { return @finish_roll(speed) }
   @turn.target += speed * tick_seconds
-  @move = :rolling(speed - rolling_friction.copysign(speed) * tick_seconds)
+  @handling = :rolling(speed - rolling_friction.copysign(speed) * tick_seconds)
 }
 
 // A roll carries on to the next end that the can can stand on.

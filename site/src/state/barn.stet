@@ -15,7 +15,7 @@ live records = storage.records<Design>(folder)
 pub live stalls = in_order(@records.all.map((id, can) => Stall { id, can }))
 pub live standing = storing.standing_of(@records, not @stalls.is_empty())
 
-pub fn holds(can: Design) -> Bool { id_of(can) is not none }
+pub fn holds(can: Design) -> Bool { listed_id(can) is not none }
 
 pub action save(can: Design) {
   overlap if running
@@ -94,7 +94,7 @@ fn store(can: Design) -> Bool {
     Storage.get_file returned :found(_) or Storage.set_file returned true
   }
 
-  id = id_for(can)
+  id = listed_id(can) else new_id(can)
   if holds(can) and await storing.has_file(folder, id) { return true }
   if not await storing.write_file(folder, id, can) { return false }
   @records.set(id, can)
@@ -110,10 +110,11 @@ pub action remove(stall: Stall) {
   }
 }
 
-fn id_of(can: Design) -> Text? { @stalls.first_where(it => it.can == can)?.id }
+// A can that an older page saved has a random id.
+fn listed_id(can: Design) -> Text? { @stalls.first_where(it => it.can == can)?.id }
 
-// A new id is made from the can itself, so two saves of one can at once leave one copy.
-fn id_for(can: Design) -> Text { id_of(can) else json.encode(can).percent_encode() }
+// It's made from the can itself, so two saves of one can at once leave one copy.
+fn new_id(can: Design) -> Text { json.encode(can).percent_encode() }
 
 // Namesakes go by their ids, so that they keep their places from one visit to the next.
 fn in_order(unsorted: [Stall]) -> List<Stall> {

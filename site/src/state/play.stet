@@ -126,7 +126,7 @@ pub fn carry_on() {
   @deck.set_paused(false)
 }
 
-pub fn hold() {
+pub fn hold_bar() {
   claim speaker.hush called
   claim @deck.is_frozen() == (@deck.mode is :playing(_))
 
@@ -134,7 +134,7 @@ pub fn hold() {
   speaker.hush()
 }
 
-pub fn let_go() {
+pub fn release_bar() {
   claim @deck.is_frozen() == old @deck.is_paused()
 
   @deck.set_held(false)

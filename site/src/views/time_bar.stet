@@ -11,7 +11,7 @@ pub view TimeBar(ticks: Int, length: Int) {
   fn press(event: PointerEvent) {
     if event.button != 0 { return }
     @pointers.push(event.id)
-    play.hold()
+    play.hold_bar()
     follow(event)
 
     // Window.focus could scroll the bar out from under the finger.
@@ -25,7 +25,7 @@ pub view TimeBar(ticks: Int, length: Int) {
 
   fn lift(pointer: Int) {
     @pointers.retain(other => other != pointer)
-    if @pointers.is_empty() { play.let_go() }
+    if @pointers.is_empty() { play.release_bar() }
   }
 
   fn press_key(event: KeyEvent) {
@@ -44,11 +44,11 @@ pub view TimeBar(ticks: Int, length: Int) {
   }
 
   // A button that's released in another window is never reported.
-  task let_go_on_leaving {
+  task release_on_leaving {
     loop {
       await Window.wait_for(["blur"])
       @pointers.clear()
-      play.let_go()
+      play.release_bar()
     }
   }
 
