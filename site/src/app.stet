@@ -2,6 +2,7 @@ import icons { Icon }
 import widgets/toasts
 import ./rules/deck { Deck }
 import ./state/barn
+import ./state/clock
 import ./state/hands
 import ./state/herd
 import ./state/keys
@@ -19,6 +20,9 @@ import ./views/tune_list { TuneList }
 // No handler can go around the claims of `play.advance`, to move a weight or to sound a tone.
 claim never uses Deck.advance except [play.advance]
 claim never uses speaker.send except [play.advance]
+
+// Only the clock makes time pass.
+claim never uses play.run_frame except [clock.keep_time]
 
 claim never uses speaker.hush except [
   play.record,

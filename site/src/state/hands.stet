@@ -1,6 +1,7 @@
 // Turns the pointers on the page into taps and drags. Each finger can hold something of its own.
 import page
 import ../rules/shelf { Spot }
+import ./moves
 import ./play
 
 // A press that strays no more pixels than this is a tap.
@@ -44,7 +45,7 @@ pub fn press_can(spot: Spot, event: PointerEvent) {
 // A screen reader may click with no press. Any other click only echoes a tap or a drag.
 pub fn click_can(spot: Spot, event: PointerEvent) {
   if @lifted_at is some(time) and event.time_stamp - time < longest_echo_ms { return }
-  play.flip(spot)
+  moves.flip(spot)
 }
 
 pub fn press_shelf(event: PointerEvent) {
@@ -61,11 +62,11 @@ pub fn follow(event: PointerEvent) {
     :pressing(spot, x, y) => {
       if (event.client_x - x).hypot(event.client_y - y) <= tap_slack { return }
       @grips[event.id] = :holding(spot, x, y)
-      play.grab(spot)
+      moves.grab(spot)
       follow(event)
     }
     :holding(spot, x, y) =>
-      play.drag(spot, (event.client_x - x) * degrees_per_pixel, y - event.client_y)
+      moves.drag(spot, (event.client_x - x) * degrees_per_pixel, y - event.client_y)
     :tilting(last_bearing) => {
       bearing = bearing_of(event)
       @grips[event.id] = :tilting(bearing)
@@ -74,7 +75,7 @@ pub fn follow(event: PointerEvent) {
 
       // The fingers on the woodwork share one turn between them.
       fingers = @grips.count((_, other) => other is :tilting(_))
-      play.tilt_to(play.toy.tilt.target + turned / F64(fingers))
+      moves.tilt_to(play.toy.tilt.target + turned / F64(fingers))
     }
     :on_part_slider => {}
   }
@@ -91,12 +92,12 @@ fn bearing_of(event: PointerEvent) -> F64? {
 // A tap can't wait for its click, since a browser sends none while several fingers are down.
 pub fn lift(event: PointerEvent) {
   @lifted_at = event.time_stamp
-  if @grips.get(event.id) is some(:pressing(spot, _, _)) { play.flip(spot) }
+  if @grips.get(event.id) is some(:pressing(spot, _, _)) { moves.flip(spot) }
   let_go(event.id)
 }
 
 pub fn let_go(pointer: Int) {
-  if @grips.swap_remove(pointer) is some(:holding(spot, _, _)) { play.release(spot) }
+  if @grips.swap_remove(pointer) is some(:holding(spot, _, _)) { moves.release(spot) }
 }
 
 // A button that's released in another window is never reported.

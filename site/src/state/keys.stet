@@ -2,7 +2,7 @@
 import widgets/shortcuts { Command, Listener }
 import ../rules/shelf { Spot }
 import ./herd
-import ./play
+import ./moves
 
 type Order = flip(Spot) | shake | roll | turn_over
 
@@ -25,10 +25,10 @@ pub fn press(event: KeyEvent) {
   if event.repeat { return }
   order = @listener.press(event, commands) else return
   match order {
-    :flip(spot) => play.flip(spot)
-    :shake => play.shake(herd.chosen_spot)
-    :roll => play.roll(herd.chosen_spot)
-    :turn_over => play.turn_over()
+    :flip(spot) => moves.flip(spot)
+    :shake => moves.shake(herd.chosen_spot)
+    :roll => moves.roll(herd.chosen_spot)
+    :turn_over => moves.turn_over()
   }
 }
 
@@ -38,9 +38,9 @@ pub fn press_on_can(spot: Spot, event: KeyEvent) {
   if event.alt or event.meta { return }
 
   match event.key {
-    "Enter" | " " => if not event.repeat { play.flip(spot) }
-    "ArrowLeft" => play.tip_left(spot)
-    "ArrowRight" => play.tip_right(spot)
+    "Enter" | " " => if not event.repeat { moves.flip(spot) }
+    "ArrowLeft" => moves.tip_left(spot)
+    "ArrowRight" => moves.tip_right(spot)
     else => return
   }
 

@@ -1,10 +1,8 @@
-// The moving shelf, and the clock that drives it.
+// The moving shelf, and the tune that it's recording or playing. Only this file can change the
+// deck. clock.stet gives it frames, and moves.stet gives it moves.
 import ../rules/deck { Deck }
-import ../rules/design { Design }
-import ../rules/move { Move, reach_of, slant_of }
-import ../rules/shelf { Spot, can_count, longest_frame_ticks }
-import ../rules/spring { tick_seconds }
-import ../rules/stray
+import ../rules/move { Move }
+import ../rules/shelf { can_count }
 import ../rules/track { Track }
 import ../rules/voice { tone_of }
 import ./barn
@@ -38,30 +36,10 @@ pub live tune_ticks = match @deck.mode {
   :free | :ready => 0
 }
 
-var was_hidden = false
-
-task notice_hiding {
-  loop {
-    await Window.wait_for(["visibilitychange"])
-    if not Window.is_visible() { @was_hidden = true }
-  }
-}
-
-task keep_time {
-  var last_frame = await Window.next_frame(), unspent = 0.0
-  loop {
-    now = await Window.next_frame()
-
-    // A hidden tab gets no frames, and carries on from where it was.
-    if replace(edit @was_hidden, false) { last_frame = now }
-    unspent += min((now - last_frame) / 1000.0, F64(longest_frame_ticks) * tick_seconds)
-    last_frame = now
-    ticks = (unspent / tick_seconds).floor()
-    unspent -= ticks * tick_seconds
-    advance(ticks.to_int_clamped())
-    if @deck.mode is :recorded(_) { stop() }
-    if @deck.can_look_ahead() { @deck.look_ahead() }
-  }
+pub fn run_frame(ticks: Int) {
+  advance(ticks)
+  if @deck.mode is :recorded(_) { stop() }
+  if @deck.can_look_ahead() { @deck.look_ahead() }
 }
 
 fn advance(ticks: Int) {
@@ -158,45 +136,5 @@ pub fn stop() {
   if @deck.stop(herd.designs) is some(tune) { tunes.keep_recording(tune) }
 }
 
-fn make(move: Move) { @deck.make(herd.designs, move) }
-
-// A can that's handled goes on the workbench.
-fn handle(spot: Spot, move: Move) {
-  if not @is_playing { herd.choose(spot) }
-  make(move)
-}
-
-pub fn flip(spot: Spot) { handle(spot, :flip(spot)) }
-
-// Puts a can in the chosen one's place, and has it say hello.
-pub fn introduce(can: Design) {
-  herd.swap_in(can)
-  flip(herd.chosen_spot)
-}
-
-pub fn surprise() {
-  can = stray.from_seed(Random.below(1_000_000_000))
-  introduce(can)
-  herd.note_surprise(can)
-}
-
-pub fn tip_left(spot: Spot) { handle(spot, :tip_left(spot)) }
-pub fn tip_right(spot: Spot) { handle(spot, :tip_right(spot)) }
-pub fn shake(spot: Spot) { make(:shake(spot)) }
-pub fn roll(spot: Spot) { make(:roll(spot)) }
-pub fn grab(spot: Spot) { handle(spot, :grab(spot)) }
-
-pub fn drag(spot: Spot, turned: F64, lifted: F64) {
-  make(:drag(spot, reach_of(turned), reach_of(lifted)))
-}
-
-pub fn release(spot: Spot) { make(:release(spot)) }
-
-pub fn tilt_to(degrees: F64) { make(:tilt_to(slant_of(degrees))) }
-pub fn turn_over() { make(:turn_over) }
-pub fn stampede() { make(:stampede) }
-pub fn tidy() { make(:tidy) }
-
-pub fn toggle_rocking() {
-  make(if @toy.is_rocking() { :tidy } else { :rock })
-}
+// Every move goes through here, so that a tune that's being recorded gets it.
+pub fn make(move: Move) { @deck.make(herd.designs, move) }

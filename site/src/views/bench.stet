@@ -6,6 +6,8 @@ import ../state/barn
 import ../state/hands
 import ../state/herd
 import ../state/links
+import ../state/moves
+import ../state/newcomers
 import ../state/play
 import ./airflow { Airflow }
 import ./costume { Mouth }
@@ -39,11 +41,11 @@ pub view Bench() {
       </button>
     </div>
     <div class="buttons">
-      <button on.click={play.flip(herd.chosen_spot)}>
+      <button on.click={moves.flip(herd.chosen_spot)}>
         <Icon name={icons.arrow_down_up}/>"Flip"
       </button>
-      <button on.click={play.shake(herd.chosen_spot)}><Icon name={icons.vibrate}/>"Shake"</button>
-      <button on.click={play.roll(herd.chosen_spot)}><Icon name={icons.rotate_cw}/>"Roll"</button>
+      <button on.click={moves.shake(herd.chosen_spot)}><Icon name={icons.vibrate}/>"Shake"</button>
+      <button on.click={moves.roll(herd.chosen_spot)}><Icon name={icons.rotate_cw}/>"Roll"</button>
     </div>
     <Airflow parts={@parts} flow_now={play.toy.cans[herd.chosen_spot].works.flow(@parts)}/>
     <Sliders parts={@parts} on.refit={herd.refit(value)}/>
@@ -56,7 +58,7 @@ view Keeping() {
   live is_saved = barn.holds(play.designs[herd.chosen_spot])
 
   <div class="buttons">
-    <button on.click={play.surprise()}>
+    <button on.click={newcomers.surprise()}>
       <Icon name={icons.dices}/>"Surprise me"
     </button>
     <button class.primary={not @is_saved} on.click={barn.save(herd.chosen)}>

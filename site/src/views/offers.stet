@@ -7,6 +7,7 @@ import ../rules/track { Track }
 import ../state/barn
 import ../state/herd
 import ../state/links
+import ../state/newcomers
 import ../state/play
 import ../state/tunes
 import ./cutaway { Portrait }
@@ -55,7 +56,7 @@ view BrokenLink(fault: Str) {
 
 view OfferedCan(can: Design) {
   fn accept() {
-    play.introduce(can)
+    newcomers.introduce(can)
     links.dismiss_offer()
   }
 

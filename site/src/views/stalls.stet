@@ -2,6 +2,7 @@
 import icons { Icon }
 import ../state/barn { Stall }
 import ../state/herd
+import ../state/newcomers
 import ../state/play
 import ./list_notes { ListNotes }
 import ./portraits { Portraits }
@@ -31,7 +32,7 @@ view Saved(stall: Stall) {
       class="plain stall"
       aria-label="Put {can.title()} on the shelf"
       disabled={play.is_playing}
-      on.click={play.introduce(can)}
+      on.click={newcomers.introduce(can)}
     >
       <Portraits designs={[can]}/>
       <b>{can.title()}</b>
