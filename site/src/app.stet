@@ -1,6 +1,7 @@
 import icons { Icon }
 import widgets/toasts
 import ./rules/deck { Deck }
+import ./state/audio
 import ./state/barn
 import ./state/clock
 import ./state/hands
@@ -21,9 +22,6 @@ import ./views/tune_list { TuneList }
 claim never uses Deck.advance except [play.advance]
 claim never uses speaker.send except [play.advance]
 
-// Only the clock makes time pass.
-claim never uses play.run_frame except [clock.keep_time]
-
 claim never uses speaker.hush except [
   play.record,
   play.start,
@@ -33,16 +31,22 @@ claim never uses speaker.hush except [
   play.stop,
 ]
 
+// Nor can one take tones that are waiting for the choir.
+claim never uses speaker.take_unsent except [audio.feed_choir]
+
 // Nor can one halt a tune without silencing it, or move a paused one except through `play.go_to`.
 claim never uses Deck.set_paused except [play.pause, play.carry_on]
 claim never uses Deck.set_held except [play.hold_bar, play.release_bar, play.start]
 claim never uses Deck.go_to except [play.go_to]
 
+// Only the clock makes time pass.
+claim never uses play.run_frame except [clock.keep_time]
+
 // While a tune plays, nothing here changes the player's cans or sends one to the barn.
 claim before herd.store(_) { herd.is_locked returned false }
 claim before barn.take_in(_) { herd.is_locked returned false }
 
-with speaker.AudioDevice = speaker.WebAudio {}, portraits.Viewport = portraits.WebViewport {}
+with audio.AudioDevice = audio.WebAudio {}, portraits.Viewport = portraits.WebViewport {}
 
 view Page() {
   // A browser only lets a touch be canceled where there's a handler for it, and a slider needs that

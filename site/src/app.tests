@@ -1,7 +1,7 @@
 import test_tabs { BrowserTab, becomes_true, css, open_tab, wait }
 import ./helpers { NoAudio, NoViewport }
 
-with test_tabs, speaker.AudioDevice = NoAudio {}, portraits.Viewport = NoViewport {}
+with test_tabs, audio.AudioDevice = NoAudio {}, portraits.Viewport = NoViewport {}
 
 test "the shelf opens with six quiet cans" {
   tab = open_tab("/")

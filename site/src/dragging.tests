@@ -1,8 +1,8 @@
 import test_tabs { BrowserTab, css, wait }
 import ./helpers { NoAudio, desktop, open_on }
-import ./state/speaker
+import ./state/audio
 
-with test_tabs, speaker.AudioDevice = NoAudio {}
+with test_tabs, audio.AudioDevice = NoAudio {}
 
 // A test points in the stage's own units, and this is how many of them there are to a pixel.
 fn units_per_pixel(tab: BrowserTab) -> F64 {

@@ -1,6 +1,6 @@
 import browser
 import test_tabs { BrowserTab, css, open_blank_tab, wait }
-import ./state/speaker { AudioDevice }
+import ./state/audio { AudioDevice }
 import ./views/portraits { Viewport }
 
 // With this, a page test needs no real browser. test/listen.mjs checks the sound itself.

@@ -3,9 +3,9 @@ import ./helpers {
   NoAudio, Screen, desktop, open_on, open_with_notice_gone, record_a_tap, sideways_phone, titles,
   upright_phone,
 }
-import ./state/speaker
+import ./state/audio
 
-with test_tabs, speaker.AudioDevice = NoAudio {}
+with test_tabs, audio.AudioDevice = NoAudio {}
 
 fn overlap(one: BoundingBox, other: BoundingBox) -> Bool {
   one.x < other.x + other.width

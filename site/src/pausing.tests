@@ -4,10 +4,10 @@ import ./helpers {
   NoAudio, NoViewport, dolly_flips_in, is_upright_and_silent, copy_tune_link, readout, record_a_tap,
   record_late_lamb, titles,
 }
-import ./state/speaker
+import ./state/audio
 import ./views/portraits
 
-with test_tabs, speaker.AudioDevice = NoAudio {}, portraits.Viewport = NoViewport {}
+with test_tabs, audio.AudioDevice = NoAudio {}, portraits.Viewport = NoViewport {}
 
 test "Play is unavailable with no tunes, and while recording" {
   tab = open_tab("/")

@@ -2,10 +2,10 @@ import test_tabs { BrowserTab, css, open_tab, wait }
 import ./helpers {
   NoAudio, NoViewport, is_upright_and_silent, readout, record_a_tap, record_duet, titles,
 }
-import ./state/speaker
+import ./state/audio
 import ./views/portraits
 
-with test_tabs, speaker.AudioDevice = NoAudio {}, portraits.Viewport = NoViewport {}
+with test_tabs, audio.AudioDevice = NoAudio {}, portraits.Viewport = NoViewport {}
 
 // Listens for this many tenths of a second, and tells who called, and from which tenth to which.
 fn calls(tab: BrowserTab, tenths: Int) -> List<(Text, Int, Int)> {

@@ -2,10 +2,10 @@ import test_tabs { BrowserTab, css, open_tab, wait }
 import ./helpers {
   NoAudio, NoViewport, complaints, name_field, readout, record_a_tap, record_duet, titles,
 }
-import ./state/speaker
+import ./state/audio
 import ./views/portraits
 
-with test_tabs, speaker.AudioDevice = NoAudio {}, portraits.Viewport = NoViewport {}
+with test_tabs, audio.AudioDevice = NoAudio {}, portraits.Viewport = NoViewport {}
 
 test "a tune runs from the first move to Stop, and is listed after a reload" {
   tab = open_tab("/")

@@ -5,10 +5,10 @@ import test_tabs { BrowserTab, css, open_tab, wait }
 import ./helpers {
   NoAudio, NoViewport, TestCan, buttercup, in_barn, link_to_can, on_bench, record_a_tap,
 }
-import ./state/speaker
+import ./state/audio
 import ./views/portraits
 
-with test_tabs, speaker.AudioDevice = NoAudio {}, portraits.Viewport = NoViewport {}
+with test_tabs, audio.AudioDevice = NoAudio {}, portraits.Viewport = NoViewport {}
 
 const gift = TestCan { name: "Gift", weight: 60, leak: 30, reed: 9, opening: "oval, oh" }
 const buttercup_lost = "Buttercup couldn't be kept, but Undo brings it back until you reload."

@@ -3,10 +3,10 @@ import ./helpers {
   NoAudio, NoViewport, TestCan, build, buttercup, complaints, copy_can_link, in_barn, link_to_can,
   mabel, on_bench,
 }
-import ./state/speaker
+import ./state/audio
 import ./views/portraits
 
-with test_tabs, speaker.AudioDevice = NoAudio {}, portraits.Viewport = NoViewport {}
+with test_tabs, audio.AudioDevice = NoAudio {}, portraits.Viewport = NoViewport {}
 
 test "the shelf is as it was left after a reload" {
   tab = open_tab("/")

@@ -4,9 +4,9 @@ import ./helpers {
   NoAudio, Screen, buttercup, on_bench, open_with_notice_gone, readout, sideways_phone, titles,
   upright_phone,
 }
-import ./state/speaker
+import ./state/audio
 
-with test_tabs, speaker.AudioDevice = NoAudio {}
+with test_tabs, audio.AudioDevice = NoAudio {}
 
 // Sets off from this far along a control, and returns whether the page scrolled. The finger goes no
 // higher than the top of the screen.

@@ -4,10 +4,10 @@ import ./helpers {
   NoAudio, NoViewport, Screen, desktop, dolly_flips_in, is_upright_and_silent, copy_tune_link,
   open_on, readout, record_late_lamb, upright_phone,
 }
-import ./state/speaker
+import ./state/audio
 import ./views/portraits
 
-with test_tabs, speaker.AudioDevice = NoAudio {}, portraits.Viewport = NoViewport {}
+with test_tabs, audio.AudioDevice = NoAudio {}, portraits.Viewport = NoViewport {}
 
 const bar = "Progress"
 

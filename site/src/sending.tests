@@ -6,10 +6,10 @@ import ./helpers {
   NoAudio, NoViewport, buttercup, copy_tune_link, link_to_can, mabel, name_field, on_bench, readout,
   record_a_tap, record_duet, titles,
 }
-import ./state/speaker
+import ./state/audio
 import ./views/portraits
 
-with test_tabs, speaker.AudioDevice = NoAudio {}, portraits.Viewport = NoViewport {}
+with test_tabs, audio.AudioDevice = NoAudio {}, portraits.Viewport = NoViewport {}
 
 fn link_to_duet() -> Text {
   tab = open_tab("/")

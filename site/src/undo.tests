@@ -4,10 +4,10 @@ import ./helpers {
   NoAudio, NoViewport, Screen, TestCan, buttercup, in_barn, on_bench, open_with_notice_gone,
   upright_phone,
 }
-import ./state/speaker
+import ./state/audio
 import ./views/portraits
 
-with test_tabs, speaker.AudioDevice = NoAudio {}, portraits.Viewport = NoViewport {}
+with test_tabs, audio.AudioDevice = NoAudio {}, portraits.Viewport = NoViewport {}
 
 test "Undo takes back one edit at a time, on whichever can it was" {
   tab = open_tab("/")

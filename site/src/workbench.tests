@@ -1,9 +1,9 @@
 import test_tabs { becomes_true, css, open_tab, wait }
 import ./helpers { NoAudio, NoViewport, buttercup, dolly, is_upright_and_silent, on_bench }
-import ./state/speaker
+import ./state/audio
 import ./views/portraits
 
-with test_tabs, speaker.AudioDevice = NoAudio {}, portraits.Viewport = NoViewport {}
+with test_tabs, audio.AudioDevice = NoAudio {}, portraits.Viewport = NoViewport {}
 
 test "a name plate puts its can on the bench without flipping it" {
   tab = open_tab("/")

@@ -11,7 +11,8 @@ import ../state/newcomers
 import ../state/play
 import ../state/tunes
 import ./cutaway { Portrait }
-import ./tune_list { Cast, seconds }
+import ./duration { seconds }
+import ./portraits { Cast }
 
 pub view CanOffer() {
   if not links.has_can { return }

@@ -35,3 +35,11 @@ pub view Portraits(designs: [Design]) {
     }
   </span>
 }
+
+// A tune's cans, with their names.
+pub view Cast(designs: [Design]) {
+  <div class="cast">
+    <Portraits designs={designs}/>
+    <small>{designs.map(it => it.title()).join(", ")}</small>
+  </div>
+}

@@ -2,7 +2,7 @@
 import browser
 import ../rules/works { ticks_per_second }
 import ../state/play
-import ./tune_list { seconds }
+import ./duration { seconds }
 
 pub view TimeBar(ticks: Int, length: Int) {
   // The bar is held until the last of these lets go, and follows the latest.

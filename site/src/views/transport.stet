@@ -3,8 +3,8 @@ import icons { Icon }
 import ../rules/tune { longest_tune_ticks }
 import ../state/play
 import ../state/tunes
+import ./duration { seconds }
 import ./time_bar { TimeBar }
-import ./tune_list { seconds }
 
 pub view Transport() {
   live is_busy = play.is_recording or play.is_playing

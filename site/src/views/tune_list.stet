@@ -1,13 +1,13 @@
 // The list of tunes.
 import icons { Icon }
-import ../rules/design { Design, longest_name }
-import ../rules/works { ticks_per_second }
+import ../rules/design { longest_name }
 import ../state/herd
 import ../state/links
 import ../state/play
 import ../state/tunes { Row }
+import ./duration { seconds }
 import ./list_notes { ListNotes }
-import ./portraits { Portraits }
+import ./portraits { Cast }
 
 pub view TuneList() {
   <section class="panel tunes" aria-label="Tunes" tabindex="-1">
@@ -69,12 +69,3 @@ view Listed(row: Row) {
     </div>
   </li>
 }
-
-pub view Cast(designs: [Design]) {
-  <div class="cast">
-    <Portraits designs={designs}/>
-    <small>{designs.map(it => it.title()).join(", ")}</small>
-  </div>
-}
-
-pub fn seconds(ticks: Int) -> Text { (F64(ticks) / F64(ticks_per_second)).to_fixed(1) }
