@@ -1,8 +1,11 @@
 @import "stet/look";
+@import "./styles/panels.css";
 @import "./styles/bench.css";
+@import "./styles/lists.css";
+@import "./styles/offers.css";
 @import "./styles/can.css";
 @import "./styles/stage.css";
-@import "./styles/tunes.css";
+@import "./styles/recorder.css";
 
 @palette { color: #b8402c }
 

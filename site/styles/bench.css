@@ -1,53 +1,4 @@
-/* The workbench, and the panels beside it. */
-.workshop {
-  grid-area: bench;
-  display: grid;
-  align-content: start;
-  gap: 0.75rem;
-  /* This lets the last row be scrolled clear of a notice. */
-  padding-bottom: 4.5rem;
-  overflow-y: auto;
-  scrollbar-width: thin;
-  scrollbar-color: #fff6 transparent;
-}
-
-.panel {
-  display: grid;
-  grid-template-columns: minmax(0, 1fr);
-  gap: 0.6rem;
-  min-width: 0;
-  margin: 0;
-  padding: 0.8rem 1rem;
-  border: 3px solid var(--ink);
-  border-radius: 18px;
-  background: var(--paper);
-
-  h2, p { margin: 0 }
-  small { color: #6f5b4c }
-}
-
-.buttons { display: flex; flex-wrap: wrap; gap: 0.4rem }
-.buttons > button { flex: 1 1 auto; padding-inline: 0.5rem }
-
-.naming, .tunes .heading {
-  display: flex;
-  align-items: center;
-  gap: 0.75rem;
-
-  input {
-    flex: 1;
-    min-width: 0;
-    padding: 0 0.1rem;
-    border: 0;
-    border-bottom: 2px dashed #d9c49b;
-    border-radius: 0;
-    background: none;
-    box-shadow: none;
-    color: inherit;
-    font: 700 1.45rem var(--font-heading);
-  }
-}
-
+/* The workbench. */
 .species {
   padding: 0.15rem 0.7rem;
   border: 2px solid var(--field);
@@ -119,60 +70,4 @@
 
   strong { flex: none; max-width: 56%; color: var(--ink); font: 700 0.9rem/1.05 var(--font-heading) }
   small { font-size: 0.75rem; line-height: 1.15; text-align: end }
-}
-
-.barn, .tunes {
-  outline: none;
-
-  hgroup { display: flex; flex-flow: row wrap; align-items: baseline; gap: 0 0.6rem }
-  h2 { font: 700 1.1rem var(--font-heading) }
-  ul { margin: 0; padding: 0; list-style: none }
-  ul:not(:has(li)) { display: none }
-  li { margin: 0; border-top: 1px solid #e6d6b4 }
-}
-
-/* Without these, the browser goes over every row again each time that the shelf moves. */
-.barn, .tunes {
-  contain: content;
-  will-change: transform;
-
-  /* The margin is for the ring around whatever has the focus. */
-  li { contain: content; overflow-clip-margin: 0.5rem }
-}
-
-/* While they aren't drawn, they keep the height of a portrait that's 2.3rem wide. */
-.portraits {
-  display: grid;
-  min-height: calc(2.3rem * 218 / 184);
-
-  svg { width: 100%; height: auto }
-}
-
-.barn li { display: flex; align-items: center }
-
-.stall {
-  display: grid;
-  flex: 1;
-  grid-template-columns: 2.3rem 1fr;
-  gap: 0 0.6rem;
-  padding: 0.3rem 0.2rem;
-  text-align: start;
-  overflow-wrap: anywhere;
-
-  .portraits { grid-row: span 2 }
-  &:hover { background: #f7e9c6 }
-}
-
-dialog:has(.offer) { border: 3px solid var(--ink); background: var(--paper) }
-
-.offer {
-  display: grid;
-  justify-items: center;
-  gap: 0.6rem;
-  text-align: center;
-
-  h2 { font: 700 1.4rem var(--font-heading) }
-  > svg { width: 10rem }
-  p { margin: 0 }
-  .buttons { justify-self: stretch }
 }

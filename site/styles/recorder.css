@@ -1,4 +1,4 @@
-/* The recorder, and the list of tunes. */
+/* Record, Stop and Play, and a tune's bar. */
 .transport { display: flex; flex-wrap: wrap; align-items: center; justify-content: center; gap: 0.3rem 0.5rem; margin-top: 0.6rem }
 .transport > button { flex: none }
 #record svg { color: #b8402c; fill: currentColor }
@@ -59,21 +59,4 @@
   border-radius: 50%;
   background: var(--brass);
   translate: -50%;
-}
-
-.tunes li { display: grid; grid-template-columns: minmax(0, 1fr); gap: 0.35rem; padding-block: 0.5rem }
-.tunes .heading input { font-size: 1.05rem }
-.tunes .refused { color: #a23522; font-weight: 700 }
-
-.offer .cast { justify-self: stretch }
-.offer .cast svg { max-width: 4rem }
-
-.cast {
-  display: grid;
-  grid-template-columns: minmax(0, 1fr);
-  gap: 0.15rem;
-
-  .portraits { grid-template-columns: repeat(6, minmax(0, 1fr)); justify-items: center; gap: inherit }
-  svg { max-width: 2.3rem }
-  small { justify-self: center; text-align: center; overflow-wrap: anywhere }
 }
